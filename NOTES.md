@@ -1,0 +1,23 @@
+# Notes
+
+## Open questions about the spec
+- **File formats.** SPEC.md gives none, so both are plain text of our own, described in README.md.
+  If the workshop's game already has formats, the two readers have to be adapted to them.
+- **Where do joined rooms live?** We keep all of a level's rooms in one file, each with its place
+  on the level's grid. A room then can't be fixed without its neighbors, or saved without them.
+- **What lies beyond the last room?** We take it that the terrain goes on, so a path that runs off
+  the map gets no edge there.
+- **Does it matter which other terrain a tile borders?** We take it that it doesn't: a shore is the
+  same picture beside grass and beside a wall.
+- **What is a decoration?** We take it to be part of a picture, such as a lily on water, named in
+  the tile set. If the right shape isn't drawn with that decoration, the tile stays and is listed.
+
+## Rules that must always hold
+1. No cell changes its terrain, or whether it can be walked on.
+2. My decorations stay where I put them, and none are added.
+3. A tile that I pinned, or that already fits, is kept.
+4. Editing one cell affects only that cell and the eight around it.
+5. After a run, every tile that isn't pinned fits its neighbors, in its own room and the next, or
+   else is listed because nobody has drawn its shape. A second run changes nothing.
+6. My level file is never damaged: only tile codes and the spaces after them change, it's saved
+   whole or not at all, and a file with a mistake in it is left alone.
