@@ -1,0 +1,60 @@
+// The edges and corners that a cell needs, and those that a picture fits.
+import arrays
+
+// North is up, and y grows downward, as the lines of a file do.
+pub table Side | dx: Int | dy: Int {
+  n            | 0       | -1
+  e            | 1       | 0
+  s            | 0       | 1
+  w            | -1      | 0
+  ne           | 1       | -1
+  se           | 1       | 1
+  sw           | -1      | 1
+  nw           | -1      | -1
+}
+
+// Returns the two edges that meet at a corner, or none if this side is itself an edge.
+pub table adjoining_edges(side: Side) -> (Side, Side)? {
+  :ne  => (:n, :e)
+  :se  => (:s, :e)
+  :sw  => (:s, :w)
+  :nw  => (:n, :w)
+  else => none
+}
+
+// For each Side, whether a cell needs an edge or an inner corner there.
+pub data Shape { borders: [Bool; 8] }
+
+// `is_foreign` says whether the neighbor on a side has another terrain. An edge covers the corners
+// at its ends, which leaves 47 shapes of the 256 arrangements of neighbors.
+pub fn Shape.among(is_foreign: fn(Side) -> Bool) -> Shape {
+  Shape {
+    borders: arrays.map(Side.all, side => match adjoining_edges(side) {
+      some((first, second)) => is_foreign(side) and not is_foreign(first) and not is_foreign(second)
+      none => is_foreign(side)
+    }),
+  }
+}
+
+pub fn Shape.has(self, side: Side) -> Bool { @borders[Int(side)] }
+
+// Spells the shape as a tile set does, so that an artist can copy it there.
+pub fn Shape.spelling(self) -> Text {
+  names = Side.all.filter(side => @has(side)).map(side => side.name)
+  if names.is_empty() { "middle" } else { names.join(" ") }
+}
+
+// Whether a picture has a border on a side. With `either`, it looks right both ways.
+pub type Border = drawn | absent | either
+
+// The shapes that a picture fits, as a Border for each Side.
+pub data Fit { borders: [Border; 8] }
+
+pub fn Fit.border(self, side: Side) -> Border { @borders[Int(side)] }
+
+pub fn Fit.accepts(self, shape: Shape) -> Bool {
+  Side.all.all(side => @border(side) == :either or (@border(side) == :drawn) == shape.has(side))
+}
+
+// A picture that leaves fewer sides open was drawn more exactly for its place.
+pub fn Fit.looseness(self) -> Int { @borders.count(border => border == :either) }
