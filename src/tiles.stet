@@ -1,0 +1,103 @@
+// A tile set, which has a line for each tile: CODE TERRAIN walkable|blocked SHAPE... [+DECORATION]
+import ./lines { Line }
+import ./shapes { Border, Fit, Side, adjoining_edges }
+
+// In a level, this word begins a room, and this mark after a code pins the tile.
+pub const room_keyword = "room"
+pub const pin_mark = "!"
+
+pub type Ground = walkable | blocked
+
+// What a tile means to the game and the designer, which is all of it but its edges and corners.
+pub data Kind { terrain: Text, ground: Ground, decoration: Text? }
+
+// A sketch tile has no `fit`. It suits no place, so it's always replaced.
+pub data Tile { code: Text, kind: Kind, fit: Fit? }
+
+pub type TileSet {
+  by_code: Map<Text, Frozen<Tile>> = Map(),
+  by_kind: Map<Kind, List<Frozen<Tile>>> = Map(),
+}
+
+pub fn TileSet.find(self, code: Str) -> read Frozen<Tile>? { @by_code.get(code) }
+
+// Returns the tiles of one kind, in the order of the file.
+pub fn TileSet.of_kind(self, kind: Kind) -> [Frozen<Tile>] { @by_kind.get(kind) else [] }
+
+fn TileSet.add(edit self, take tile: Tile) {
+  shared_tile = Frozen.of(tile)
+  @by_code[shared_tile.code] = shared_tile
+  @by_kind.get_or_insert(shared_tile.kind, []).push(shared_tile)
+}
+
+pub fn parse(file: Str) -> TileSet {
+  var tile_set = TileSet {}
+  lines.each_line(file, line => {
+    tile = parse_tile(line)
+    if tile_set.find(tile.code) is not none {
+      fail line.mistake("the code '{tile.code}' is defined twice")
+    }
+
+    tile_set.add(tile)
+  })
+
+  tile_set
+}
+
+fn parse_tile(line: Line) -> Tile {
+  words = line.words.map(word => word.text)
+  [code, terrain, ground_name, _, ..] =
+    words else fail line.mistake("expected CODE TERRAIN walkable|blocked SHAPE... [+DECORATION]")
+
+  if code == room_keyword or code.contains(pin_mark) or code.has_controls() {
+    fail line.mistake(
+      "a code can't be '{room_keyword}', or hold '{pin_mark}' or a control character"
+    )
+  }
+
+  ground = Ground.from_name(ground_name)
+    else fail line.mistake("expected 'walkable' or 'blocked', but found '{ground_name}'")
+
+  decoration = words[words.size - 1].strip_prefix("+")
+  if decoration == "" { fail line.mistake("expected a decoration's name after '+'") }
+  shape_end = if decoration is none { words.size } else { words.size - 1 }
+
+  Tile {
+    code,
+    kind: Kind { terrain, ground, decoration },
+    fit: parse_fit(line, words[3..shape_end]),
+  }
+}
+
+fn parse_fit(line: Line, words: [Str]) -> Fit? {
+  match words {
+    [] => fail line.mistake("expected a shape before the decoration")
+    ["sketch"] => none
+    ["middle"] => Fit { borders: [:absent; 8] }
+    ["any"] => Fit { borders: [:either; 8] }
+    else => parse_sides(line, words)
+  }
+}
+
+fn parse_sides(line: Line, words: [Str]) -> Fit {
+  var fit = Fit { borders: [Border.absent; 8] }
+  for word in words {
+    side = Side.from_name(word.trim_suffix("?")) else fail line.mistake(
+      "expected sides such as 'n se w?', or just 'middle', 'any' or 'sketch', "
+        + "but found '{word}'"
+    )
+
+    if fit.border(side) != :absent { fail line.mistake("the side '{side.name}' is named twice") }
+    fit.borders[Int(side)] = if word.ends_with("?") { :either } else { :drawn }
+  }
+
+  for corner in Side.all {
+    (first, second) = adjoining_edges(corner) else continue
+    is_covered = fit.border(first) == :drawn or fit.border(second) == :drawn
+    if is_covered and fit.border(corner) != :absent {
+      fail line.mistake("an edge already covers the corner '{corner.name}', so leave that out")
+    }
+  }
+
+  fit
+}
