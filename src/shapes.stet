@@ -55,6 +55,3 @@ pub fn Fit.border(self, side: Side) -> Border { @borders[Int(side)] }
 pub fn Fit.accepts(self, shape: Shape) -> Bool {
   Side.all.all(side => @border(side) == :either or (@border(side) == :drawn) == shape.has(side))
 }
-
-// A picture that leaves fewer sides open was drawn more exactly for its place.
-pub fn Fit.looseness(self) -> Int { @borders.count(border => border == :either) }

@@ -24,7 +24,6 @@ test "a picture fits when each side that it doesn't leave open agrees" {
   var shore = Fit { borders: [:absent; 8] }
   shore.borders[Int(Side.n)] = :drawn
   shore.borders[Int(Side.se)] = :either
-  expect shore.looseness() == 1
   expect shore.accepts(shape_among([:n])) and shore.accepts(shape_among([:n, :se]))
   expect not shore.accepts(shape_among([])) and not shore.accepts(shape_among([:n, :sw]))
 }

@@ -1,6 +1,6 @@
 // A tile set, which has a line for each tile: CODE TERRAIN walkable|blocked SHAPE... [+DECORATION]
 import ./lines { Line }
-import ./shapes { Border, Fit, Side, adjoining_edges }
+import ./shapes { Border, Fit, Shape, Side, adjoining_edges }
 
 // In a level, this word begins a room, and this mark after a code pins the tile.
 pub const room_keyword = "room"
@@ -13,6 +13,13 @@ pub data Kind { terrain: Text, ground: Ground, decoration: Text? }
 
 // A sketch tile has no `fit`. It suits no place, so it's always replaced.
 pub data Tile { code: Text, kind: Kind, fit: Fit? }
+
+pub fn Tile.fits(self, shape: Shape) -> Bool { @fit is some(fit) and fit.accepts(shape) }
+
+// Counts the sides that the tile leaves open. The fewer, the more exactly it was drawn for a place.
+pub fn Tile.looseness(self) -> Int {
+  Side.all.count(side => @fit is none or @fit?.border(side) == :either)
+}
 
 pub type TileSet {
   by_code: Map<Text, Frozen<Tile>> = Map(),

@@ -19,6 +19,7 @@ test "each part of a tile is read" {
     == Fit { borders: [:drawn, :absent, :absent, :absent, :absent, :either, :absent, :absent] }
   expect tile_set.find("..")?.fit == Fit { borders: [:either; 8] }
   expect tile_set.find("~~") is some(sketch) and sketch.fit is none
+  expect tile_set.find("w1")?.looseness() == 1 and tile_set.find("..")?.looseness() == 8
   expect tile_set.find("w9") is none
 }
 
