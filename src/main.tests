@@ -1,0 +1,112 @@
+// These tests run the real main on a simulated machine.
+import server/scenarios {
+  CommandResult, check_all_or_nothing, check_concurrent, read_file, run_command, write_file,
+}
+
+const tile_text = """
+  .. grass walkable any
+  ~~ water blocked  sketch
+  w0 water blocked  middle
+  ww water blocked  w
+  we water blocked  e
+  L0 water blocked  middle +lily
+  """
+
+// One river, with a bank in each room.
+const sketched = "room west at 0 0\n.. ~~ // bank\n\nroom east at 2 0\nww w0! ~~ ..\n"
+const corrected = "room west at 0 0\n.. ww // bank\n\nroom east at 2 0\nw0 w0! we ..\n"
+
+fn with_tool(scene: fn()) {
+  scenarios.run(main, autostart: false, files: [("tiles", tile_text), ("river", sketched)], scene)
+}
+
+test "a level is corrected in place, across its rooms, and then needs nothing" with scenarios {
+  with_tool(() => {
+    expect run_command("tiles river")
+      == CommandResult { stdout: "river: 3 tiles replaced, 0 not drawn\n" }
+    expect read_file("river") == corrected
+    expect run_command("tiles river")
+      == CommandResult { stdout: "river: 0 tiles replaced, 0 not drawn\n" }
+    expect run_command("--check tiles river")
+      == CommandResult { stdout: "river: 0 tiles to replace, 0 not drawn\n" }
+    expect read_file("river") == corrected
+  })
+}
+
+test "--check lists the changes and makes none" with scenarios {
+  with_tool(() => {
+    stdout = """
+      river:2: room west, row 1, column 2: would replace ~~ with ww
+      river:5: room east, row 1, column 1: would replace ww with w0
+      river:5: room east, row 1, column 3: would replace ~~ with we
+      river: 3 tiles to replace, 0 not drawn
+
+      """
+    expect run_command("--check tiles river") == CommandResult { exit_code: 1, stdout }
+    expect read_file("river") == sketched
+  })
+}
+
+test "shapes that aren't drawn are listed, and the rest is still corrected" with scenarios {
+  with_tool(() => {
+    write_file("pools", "room pools at 0 0\n.. w0 .. L0 ~~ ..")
+    stdout = """
+      pools:2: room pools, row 1, column 2: not drawn: water blocked e w
+      pools:2: room pools, row 1, column 4: not drawn: water blocked w +lily
+      pools: 1 tile replaced, 2 not drawn
+
+      """
+    expect run_command("tiles pools") == CommandResult { exit_code: 1, stdout }
+    expect read_file("pools") == "room pools at 0 0\n.. w0 .. L0 we .."
+  })
+}
+
+test "a level that can't be used is left alone, and the others are corrected" with scenarios {
+  with_tool(() => {
+    typo = "room a at 0 0\n~~ ~~\n~~ w9\n"
+    write_file("typo", typo)
+    write_file("binary", [u8(0xff)])
+    expect run_command("tiles typo gone binary river") == CommandResult {
+      exit_code: 2,
+      stdout: "river: 3 tiles replaced, 0 not drawn\n",
+      stderr: """
+        tilefix: typo:3: 'w9' isn't in the tile set
+        tilefix: gone: no such file or folder
+        tilefix: binary: it isn't UTF-8 text
+
+        """,
+    }
+
+    expect read_file("typo") == typo and read_file("gone") is none
+    expect read_file("river") == corrected
+  })
+}
+
+test "a wrong command line changes nothing" with scenarios {
+  with_tool(() => {
+    expect run_command("river tiles") == CommandResult {
+      exit_code: 2,
+      stderr: "tilefix: river:1: a code can't be 'room', or hold '!' or a control character\n",
+    }
+
+    expect run_command("tiles tiles") == CommandResult {
+      exit_code: 2,
+      stderr: "tilefix: tiles:1: expected 'room NAME at X Y' before the first row\n",
+    }
+
+    expect run_command("gone river")
+      == CommandResult { exit_code: 2, stderr: "tilefix: gone: no such file or folder\n" }
+    expect run_command("tiles").exit_code == 2
+    expect run_command("--help").stdout.contains("usage")
+    expect read_file("tiles") == tile_text and read_file("river") == sketched
+  })
+}
+
+test "whatever fails, a level is the old one or the new one" with scenarios {
+  with_tool(() => check_all_or_nothing("tiles river"))
+}
+
+test "two runs at once act as if one ran after the other" with scenarios {
+  second = each("tiles river", "--check tiles river")
+  with_tool(() => check_concurrent("tiles river", second))
+}
