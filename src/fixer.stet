@@ -2,6 +2,7 @@
 import ./grid { Cell, Grid, Neighborhood, Position }
 import ./shapes { Shape }
 import ./tiles { Tile, TileSet }
+import ./variety
 
 // `not_drawn` means that the tile doesn't fit, and stays because no picture of its kind does.
 type Verdict = keep | replace(Frozen<Tile>) | not_drawn(Shape)
@@ -27,7 +28,7 @@ fn judge(tile_set: TileSet, place: Neighborhood) -> Verdict {
   if place.cell.is_pinned or place.cell.tile.fits(shape) { return :keep }
 
   choices = best_fits(tile_set.of_kind(place.cell.tile.kind), shape)
-  if choices.is_empty() { :not_drawn(shape) } else { :replace(choices[0]) }
+  if choices.is_empty() { :not_drawn(shape) } else { :replace(variety.choose(choices, place)) }
 }
 
 // A picture that fits loosely is only a fallback for one that was drawn for this very shape.
