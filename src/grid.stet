@@ -1,7 +1,7 @@
 // All of a level's cells on one grid. It knows nothing of rooms, so a neighbor across a room's
 // border is a neighbor like any other.
 import arrays
-import ./shapes { Shape, Side }
+import ./shapes { Border, Shape, Side }
 import ./tiles { Tile }
 
 pub data Position { x: Int, y: Int }
@@ -15,6 +15,8 @@ pub fn Position.step(self, side: Side) -> Position { Position { x: @x + side.dx,
 pub data Neighborhood { at: Position, cell: Cell, around: [Frozen<Tile>?; 8] }
 
 pub fn Neighborhood.of(grid: Grid, at: Position) -> Neighborhood {
+  claim every tile: Tile { tile.fits(result.shape()) == suits(tile, grid, at) }
+
   Neighborhood {
     at,
     cell: grid[at],
@@ -27,4 +29,33 @@ pub fn Neighborhood.shape(self) -> Shape {
   Shape.among(
     side => @around[Int(side)] is some(tile) and tile.kind.terrain != @cell.tile.kind.terrain
   )
+}
+
+// For claims, this says what it means for a tile to fit at a position, straight from the grid.
+pub spec fn suits(tile: Tile, grid: Grid, at: Position) -> Bool {
+  n = is_foreign(grid, at, 0, -1)
+  e = is_foreign(grid, at, 1, 0)
+  s = is_foreign(grid, at, 0, 1)
+  w = is_foreign(grid, at, -1, 0)
+  tile.fit is some(fit)
+    and agrees(fit.border(:n), n)
+    and agrees(fit.border(:e), e)
+    and agrees(fit.border(:s), s)
+    and agrees(fit.border(:w), w)
+    and agrees(fit.border(:ne), not n and not e and is_foreign(grid, at, 1, -1))
+    and agrees(fit.border(:se), not s and not e and is_foreign(grid, at, 1, 1))
+    and agrees(fit.border(:sw), not s and not w and is_foreign(grid, at, -1, 1))
+    and agrees(fit.border(:nw), not n and not w and is_foreign(grid, at, -1, -1))
+}
+
+spec fn agrees(border: Border, is_needed: Bool) -> Bool {
+  border != if is_needed { :absent } else { :drawn }
+}
+
+spec fn is_foreign(grid: Grid, at: Position, dx: Int, dy: Int) -> Bool {
+  x = Int.of(at.x + dx) else return false
+  y = Int.of(at.y + dy) else return false
+  grid.get(at) is some(cell)
+    and grid.get(Position { x, y }) is some(other)
+    and other.tile.kind.terrain != cell.tile.kind.terrain
 }

@@ -25,11 +25,18 @@ pub type TileSet {
   by_code: Map<Text, Frozen<Tile>> = Map(),
   by_kind: Map<Kind, List<Frozen<Tile>>> = Map(),
 }
+  claim every kind, family in @by_kind {
+    every tile in family { tile.kind == kind }
+  }
 
 pub fn TileSet.find(self, code: Str) -> read Frozen<Tile>? { @by_code.get(code) }
 
 // Returns the tiles of one kind, in the order of the file.
-pub fn TileSet.of_kind(self, kind: Kind) -> [Frozen<Tile>] { @by_kind.get(kind) else [] }
+pub fn TileSet.of_kind(self, kind: Kind) -> [Frozen<Tile>] {
+  claim every tile in result { tile.kind == kind }
+
+  @by_kind.get(kind) else []
+}
 
 fn TileSet.add(edit self, take tile: Tile) {
   shared_tile = Frozen.of(tile)

@@ -9,6 +9,7 @@ import ./tiles { Tile }
 
 pub fn choose(choices: [Frozen<Tile>], place: Neighborhood) -> Frozen<Tile> {
   require not choices.is_empty()
+  claim choices.has(result)
 
   plan = Plan { count: choices.size, rivals: sides_that_can_repeat(choices) }
   planned = plan.choice(place.at)
