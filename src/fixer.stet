@@ -1,5 +1,5 @@
 // Decides which tile belongs in each cell.
-import ./grid { Cell, Grid, Neighborhood, Position, suits }
+import ./grid { Cell, Grid, Neighborhood, Position, only_terrain_matters, suits }
 import ./shapes { Shape }
 import ./tiles { Tile, TileSet }
 import ./variety
@@ -21,18 +21,33 @@ pub fn fix(tile_set: TileSet, grid: Grid) -> Outcome {
     if cell.is_pinned or suits(cell.tile, grid, at) { result.grid[at] == cell }
   }
 
-  // Every other cell now fits the corrected level, or is listed.
+  // So are tiles for which no picture of their kind would do better.
+  claim every at, cell in grid {
+    if lacks_picture(tile_set, grid, at) { result.grid[at] == cell }
+  }
+
+  // Every cell that isn't pinned now fits the corrected level, or is listed.
   claim every at, cell in result.grid {
     cell.is_pinned or suits(cell.tile, result.grid, at) or result.not_drawn.has(at)
   }
 
-  // A cell is listed only if it needs a picture that doesn't exist, and then it's left alone.
-  claim every at, _ in result.not_drawn {
-    grid.get(at) is some(cell)
-      and result.grid[at] == cell
-      and not cell.is_pinned
-      and not suits(cell.tile, grid, at)
-      and every tile in tile_set.of_kind(cell.tile.kind) { not suits(tile, grid, at) }
+  // A cell is listed exactly when it needs a picture that doesn't exist.
+  claim every at: Position {
+    result.not_drawn.has(at)
+      == (grid.get(at) is some(cell)
+        and not cell.is_pinned
+        and not suits(cell.tile, grid, at)
+        and lacks_picture(tile_set, grid, at))
+  }
+
+  // Any new tile comes from the tile set.
+  claim every at, cell in grid {
+    result.grid[at] == cell or tile_set.of_kind(cell.tile.kind).has(result.grid[at].tile)
+  }
+
+  // The lemmas below rest on this: what becomes of a cell depends on its neighborhood alone.
+  claim every at, _ in grid {
+    is_as_judged(tile_set, grid, at, result.grid[at], result.not_drawn.get(at))
   }
 
   var fixed = copy grid, not_drawn = Map<Position, Shape>()
@@ -43,7 +58,7 @@ pub fn fix(tile_set: TileSet, grid: Grid) -> Outcome {
       if _rest.has(other) {
         fixed[other] == cell
       } else {
-        is_settled(tile_set, grid, other, fixed[other], not_drawn.has(other))
+        is_as_judged(tile_set, grid, other, fixed[other], not_drawn.get(other))
       }
     }
 
@@ -55,30 +70,74 @@ pub fn fix(tile_set: TileSet, grid: Grid) -> Outcome {
     }
   }
 
+  proof only_terrain_matters(grid, fixed)
   Outcome { grid: fixed, not_drawn }
 }
 
-spec fn is_settled(
+// Editing, adding or removing one cell affects only that cell and the eight around it.
+pub proof fn an_edit_stays_local(
+  tile_set: TileSet,
+  before: Grid,
+  after: Grid,
+  edited: Position,
+  far: Position,
+) {
+  require every at: Position { at == edited or before.get(at) == after.get(at) }
+  require (far.x - edited.x).abs() > 1 or (far.y - edited.y).abs() > 1
+
+  claim fix(tile_set, before).grid.get(far) == fix(tile_set, after).grid.get(far)
+  claim fix(tile_set, before).not_drawn.get(far) == fix(tile_set, after).not_drawn.get(far)
+
+  first = fix(tile_set, before)
+  second = fix(tile_set, after)
+  if before.has(far) {
+    prove is_as_judged(tile_set, before, far, first.grid[far], first.not_drawn.get(far))
+    prove is_as_judged(tile_set, after, far, second.grid[far], second.not_drawn.get(far))
+    prove Neighborhood.of(before, far) == Neighborhood.of(after, far)
+  }
+}
+
+pub proof fn a_second_run_changes_nothing(tile_set: TileSet, grid: Grid) {
+  claim fix(tile_set, fix(tile_set, grid).grid).grid == fix(tile_set, grid).grid
+
+  once = fix(tile_set, grid)
+  twice = fix(tile_set, once.grid)
+  only_terrain_matters(grid, once.grid)
+  prove every at, _ in grid { twice.grid[at] == once.grid[at] } by {
+    prove if once.not_drawn.has(at) { lacks_picture(tile_set, once.grid, at) }
+    cases once.not_drawn.has(at)
+  }
+}
+
+spec fn lacks_picture(tile_set: TileSet, grid: Grid, at: Position) -> Bool {
+  grid.get(at) is some(cell)
+    and every tile in tile_set.of_kind(cell.tile.kind) { not suits(tile, grid, at) }
+}
+
+spec fn is_as_judged(
   tile_set: TileSet,
   grid: Grid,
   at: Position,
   now: Cell,
-  is_listed: Bool,
+  listed: Shape?,
 ) -> Bool {
-  was = grid.get(at) else return false
-  if was.is_pinned or suits(was.tile, grid, at) { return now == was and not is_listed }
-  if is_listed {
-    return now == was
-      and every tile in tile_set.of_kind(was.tile.kind) { not suits(tile, grid, at) }
+  if not (Neighborhood.of(grid, at) returns _) { return false }
+  place = Neighborhood.of(grid, at)
+  if not (judge(tile_set, place) returns _) { return false }
+  match judge(tile_set, place) {
+    :keep => now == place.cell and listed is none
+    :replace(tile) => now.tile == tile and not now.is_pinned and listed is none
+    :not_drawn(shape) => now == place.cell and listed == shape
   }
-
-  now.tile.kind == was.tile.kind and not now.is_pinned and suits(now.tile, grid, at)
 }
 
 fn judge(tile_set: TileSet, place: Neighborhood) -> Verdict {
   spec was = place.cell.tile
   claim (result is :keep) == (place.cell.is_pinned or was.fits(place.shape()))
-  claim if result is :replace(tile) { tile.kind == was.kind and tile.fits(place.shape()) }
+  claim if result is :replace(tile) {
+    tile_set.of_kind(was.kind).has(tile) and tile.fits(place.shape())
+  }
+
   claim if result is :not_drawn(_) {
     every tile in tile_set.of_kind(was.kind) { not tile.fits(place.shape()) }
   }

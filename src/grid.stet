@@ -48,6 +48,17 @@ pub spec fn suits(tile: Tile, grid: Grid, at: Position) -> Bool {
     and agrees(fit.border(:nw), not n and not w and is_foreign(grid, at, -1, -1))
 }
 
+// This is why one pass is enough: replacing a neighbor's picture can't make a tile stop fitting.
+pub proof fn only_terrain_matters(first: Grid, second: Grid) {
+  require every at: Position {
+    first.get(at)?.tile.kind.terrain == second.get(at)?.tile.kind.terrain
+  }
+
+  claim every at: Position {
+    every tile: Tile { suits(tile, first, at) == suits(tile, second, at) }
+  }
+}
+
 spec fn agrees(border: Border, is_needed: Bool) -> Bool {
   border != if is_needed { :absent } else { :drawn }
 }

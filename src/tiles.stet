@@ -29,11 +29,14 @@ pub type TileSet {
     every tile in family { tile.kind == kind }
   }
 
+  claim every _, tile in @by_code { @by_kind.get(tile.kind) is some(family) and family.has(tile) }
+
 pub fn TileSet.find(self, code: Str) -> read Frozen<Tile>? { @by_code.get(code) }
 
 // Returns the tiles of one kind, in the order of the file.
 pub fn TileSet.of_kind(self, kind: Kind) -> [Frozen<Tile>] {
   claim every tile in result { tile.kind == kind }
+  claim every _, tile in @by_code { tile.kind != kind or result.has(tile) }
 
   @by_kind.get(kind) else []
 }
