@@ -105,7 +105,6 @@ pub proof fn a_second_run_changes_nothing(tile_set: TileSet, grid: Grid) {
   only_terrain_matters(grid, once.grid)
   prove every at, _ in grid { twice.grid[at] == once.grid[at] } by {
     prove if once.not_drawn.has(at) { lacks_picture(tile_set, once.grid, at) }
-    cases once.not_drawn.has(at)
   }
 }
 
