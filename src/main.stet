@@ -83,7 +83,9 @@ fn print_findings(name: Str, repair: Repair, is_check: Bool) -> u8 {
   not_drawn = repair.findings.count(finding => finding.event is :not_drawn(_))
   replaced = repair.findings.size - not_drawn
   action = if is_check { "to replace" } else { "replaced" }
-  print_line("{name}: {replaced.with_noun("tile", "tiles")} {action}, {not_drawn} not drawn")
+  print_line(
+    "{name}: {replaced.with_noun("tile", "tiles")} {action}, {not_drawn.with_commas()} not drawn"
+  )
 
   if not_drawn > 0 or (is_check and replaced > 0) { needs_attention } else { all_well }
 }

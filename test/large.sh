@@ -1,0 +1,39 @@
+#!/bin/sh
+# Fixes a sketch of a million cells in 2,500 rooms, with three pictures for each of the 47 shapes.
+set -eu
+
+awk 'BEGIN {
+  print "~ water blocked sketch"
+  print ". grass walkable any"
+  split("n e s w ne se sw nw", name)
+  for (bits = 0; bits < 256; bits++) {
+    shape = ""
+    for (i = 1; i <= 8; i++) {
+      has[name[i]] = int(bits / 2 ^ (i - 1)) % 2
+      if (has[name[i]]) shape = shape " " name[i]
+    }
+    covered = 0
+    for (i = 5; i <= 8; i++)
+      if (has[name[i]] && (has[substr(name[i], 1, 1)] || has[substr(name[i], 2, 1)])) covered = 1
+    if (!covered)
+      for (v = 0; v < 3; v++) print "w" bits "-" v, "water blocked", (bits ? shape : "middle")
+  }
+}' > tiles
+
+awk 'BEGIN {
+  srand(1)
+  for (room = 0; room < 2500; room++) {
+    print "room r" room, "at", room % 50 * 20 - 500, int(room / 50) * 20 - 500
+    for (y = 0; y < 20; y++) {
+      row = ""
+      for (x = 0; x < 20; x++) row = row (rand() < 0.8 ? "~ " : ". ")
+      print row
+    }
+  }
+}' > level
+
+sketched=$(tr -cd '~' < level | wc -c | tr -d ' ' | sed 's|...$|,&|')
+"$PROGRAM" tiles level > out
+echo "level: $sketched tiles replaced, 0 not drawn" | diff - out
+"$PROGRAM" --check tiles level > out
+echo "level: 0 tiles to replace, 0 not drawn" | diff - out
