@@ -21,3 +21,18 @@
    else is listed because nobody has drawn its shape. A second run changes nothing.
 6. My level file is never damaged: only tile codes and the spaces after them change, it's saved
    whole or not at all, and a file with a mistake in it is left alone.
+
+## Other rules that a user would notice
+- A level is refused if it has no rooms, or has an empty room, rooms that overlap, rows of unequal
+  length or an unknown code. Only the first mistake in a file is reported.
+- A room's X and Y are from -2147483648 to 2147483647. Rooms may share a name, as the parts of an
+  L-shaped one might.
+- Level files are independent. Rooms in different files are never joined.
+- A code is any word but `room`, without a `!` or a control character.
+- A shape can't name a corner at the end of one of its edges, since the edge covers it.
+- A pinned tile is never listed, even if it's a sketch or its shape isn't drawn.
+- When a new code has another width, the spaces after it shrink or grow to keep the columns lined
+  up, but one always stays. Tabs are left as they are.
+- The same files always give the same result. Which picture a cell gets depends on its position in
+  the level, and on the order of the tile set's lines.
+- A level that needs no change isn't rewritten.
