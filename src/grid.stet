@@ -1,6 +1,5 @@
 // All of a level's cells on one grid. It knows nothing of rooms, so a neighbor across a room's
 // border is a neighbor like any other.
-import arrays
 import ./shapes { Border, Shape, Side }
 import ./tiles { Tile }
 
@@ -17,11 +16,22 @@ pub data Neighborhood { at: Position, cell: Cell, around: [Frozen<Tile>?; 8] }
 pub fn Neighborhood.of(grid: Grid, at: Position) -> Neighborhood {
   claim every tile: Tile { tile.fits(result.shape()) == suits(tile, grid, at) }
 
-  Neighborhood {
-    at,
-    cell: grid[at],
-    around: arrays.map(Side.all, side => grid.get(at.step(side))?.tile),
-  }
+  around = [
+    tile_beside(grid, at, :n),
+    tile_beside(grid, at, :e),
+    tile_beside(grid, at, :s),
+    tile_beside(grid, at, :w),
+    tile_beside(grid, at, :ne),
+    tile_beside(grid, at, :se),
+    tile_beside(grid, at, :sw),
+    tile_beside(grid, at, :nw),
+  ]
+
+  Neighborhood { at, cell: grid[at], around }
+}
+
+fn tile_beside(grid: Grid, at: Position, side: Side) -> Frozen<Tile>? {
+  grid.get(at.step(side))?.tile
 }
 
 // Where the level ends, the cell's own terrain is taken to go on.

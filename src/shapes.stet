@@ -1,5 +1,4 @@
 // The edges and corners that a cell needs, and those that a picture fits.
-import arrays
 
 // North is up, and y grows downward, as the lines of a file do.
 pub table Side | dx: Int | dy: Int {
@@ -28,12 +27,15 @@ pub data Shape { borders: [Bool; 8] }
 // `is_foreign` says whether the neighbor on a side has another terrain. An edge covers the corners
 // at its ends, which leaves 47 shapes of the 256 arrangements of neighbors.
 pub fn Shape.among(is_foreign: fn(Side) -> Bool) -> Shape {
-  Shape {
-    borders: arrays.map(Side.all, side => match adjoining_edges(side) {
-      some((first, second)) => is_foreign(side) and not is_foreign(first) and not is_foreign(second)
-      none => is_foreign(side)
-    }),
-  }
+  n = is_foreign(:n)
+  e = is_foreign(:e)
+  s = is_foreign(:s)
+  w = is_foreign(:w)
+  ne = is_foreign(:ne) and not n and not e
+  se = is_foreign(:se) and not s and not e
+  sw = is_foreign(:sw) and not s and not w
+  nw = is_foreign(:nw) and not n and not w
+  Shape { borders: [n, e, s, w, ne, se, sw, nw] }
 }
 
 pub fn Shape.has(self, side: Side) -> Bool { @borders[Int(side)] }
