@@ -32,6 +32,19 @@ test "each room's cells land at its place on the grid" {
   expect level.spots.map(spot => spot.line_number) == [2, 2, 5, 5, 7]
 }
 
+test "rooms may share a name, and each counts its own rows and columns" {
+  level = level_of("room hall at 0 0\n. .\nroom hall at 1 1\n~\n")
+  expect level.spots.map(spot => "{spot.at.x},{spot.at.y}").join(" ") == "0,0 1,0 1,1"
+  expect level.describe(level.spots[2]) == "room hall, row 1, column 1"
+}
+
+test "the lowest and highest X and Y are accepted, and a room may reach past them" {
+  x = each(-2147483648, 2147483647)
+  y = each(-2147483648, 2147483647)
+  expect level_of("room a at {x} {y}\n. .\n. .\n").spots.map(spot => (spot.at.x, spot.at.y))
+    == [(x, y), (x + 1, y), (x, y + 1), (x + 1, y + 1)]
+}
+
 test "a mistake is refused with its line" {
   (file, line, complaint) = each(
     ("// nothing yet\n", 1, "the level has no rooms"),
@@ -40,6 +53,11 @@ test "a mistake is refused with its line" {
     ("room a by 0 0\n.\n", 1, "expected 'room NAME at X Y'"),
     ("room a at 0 x\n.\n", 1, "but found 'x'"),
     ("room a at 9223372036854775807 0\n. .\n", 1, "from -2147483648 to 2147483647"),
+    ("room a at 2147483648 0\n.\n", 1, "but found '2147483648'"),
+    ("room a at -2147483649 0\n.\n", 1, "but found '-2147483649'"),
+    ("room a at 0 2147483648\n.\n", 1, "but found '2147483648'"),
+    ("room a at 0 -2147483649\n.\n", 1, "but found '-2147483649'"),
+    ("room a at 0 0\n.\nroom b at 1 1\n", 3, "room 'b' has no rows"),
     ("room a at 0 0\nroom b at 1 1\n.\n", 1, "room 'a' has no rows"),
     ("room a at 0 0\n. .\n.\n", 3, "this row has 1 tile, but the first of room 'a' has 2"),
     ("room a at 0 0\n.\n. .\n", 3, "this row has 2 tiles"),

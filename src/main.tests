@@ -1,4 +1,5 @@
 // These tests run the real main on a simulated machine.
+import sim
 import server/scenarios {
   CommandResult, check_all_or_nothing, check_concurrent, read_file, run_command, write_file,
 }
@@ -61,6 +62,47 @@ test "shapes that aren't drawn are listed, and the rest is still corrected" with
   })
 }
 
+test "rooms in different files are never joined, and may overlap" with scenarios {
+  with_tool(() => {
+    write_file("bank", "room bank at 0 0\n.. w0!\n")
+    write_file("lake", "room lake at -1 0\n~~\n")
+    write_file("over", "room over at 0 0\n~~\n")
+    expect run_command("tiles bank lake over").exit_code == 0
+    expect read_file("lake") == "room lake at -1 0\nw0\n"
+    expect read_file("over") == "room over at 0 0\nw0\n"
+  })
+}
+
+test "rooms are joined at the ends of the range, and the ends don't meet" with scenarios {
+  with_tool(() => {
+    far = """
+      room a at 2147483647 2147483647
+      ~~ ~~
+      room a at 2147483646 2147483647
+      ..
+      room a at -2147483648 2147483647
+      ~~
+      room a at -2147483648 -2147483648
+      ~~ ..
+      """
+    write_file("far", far)
+    expect run_command("tiles far").exit_code == 0
+    expect read_file("far")
+      == far.replace("~~ ~~", "ww w0").replace("~~ ..", "we ..").replace("~~", "w0")
+  })
+}
+
+test "the worst level sets the exit code, whichever comes first" with scenarios {
+  (names, exit_code) =
+    each(("pool river", 1), ("river pool", 1), ("gone pool", 2), ("pool gone", 2))
+  option = each("", "--check ")
+  with_tool(() => {
+    write_file("river", corrected)
+    write_file("pool", "room pool at 0 0\n.. w0 ..")
+    expect run_command("{option}tiles {names}").exit_code == exit_code
+  })
+}
+
 test "a level that can't be used is left alone, and the others are corrected" with scenarios {
   with_tool(() => {
     typo = "room a at 0 0\n~~ ~~\n~~ w9\n"
@@ -109,4 +151,38 @@ test "whatever fails, a level is the old one or the new one" with scenarios {
 test "two runs at once act as if one ran after the other" with scenarios {
   second = each("tiles river", "--check tiles river")
   with_tool(() => check_concurrent("tiles river", second))
+}
+
+test "runs with different tile sets don't lose each other's corrections" with scenarios {
+  with_tool(() => {
+    write_file("west", tile_text.replace("blocked  e", "blocked  n"))
+    write_file("east", tile_text.replace("blocked  w", "blocked  n"))
+    check_concurrent("west river", "east river")
+  })
+}
+
+// An editor takes no lock, so nothing can notice a save between the last look and the rename.
+test "what the designer saves during a run is kept, but for the last instant" with scenarios {
+  with_tool(() => {
+    saved = "room new at 0 0\n.. ~~\n"
+    var levels = List<Text?>()
+    for operation in 1..=100 {
+      write_file("river", sketched)
+      (run, save) = sim.pause_at_file_operation(
+        operation,
+        1m,
+        () => run_command("tiles river"),
+        _ => write_file("river", saved),
+      )
+
+      expect run.exit_code == 0
+      if save is none { break }
+      levels.push(read_file("river"))
+    }
+
+    // The instant lasts for five file operations, none of which writes or syncs the level.
+    expect levels.count(level => level == corrected) <= 5
+    levels.dedup()
+    expect levels == [saved.replace("~~", "ww"), corrected, saved]
+  })
 }
