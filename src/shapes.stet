@@ -40,6 +40,15 @@ pub fn Shape.among(is_foreign: fn(Side) -> Bool) -> Shape {
 
 pub fn Shape.has(self, side: Side) -> Bool { @borders[Int(side)] }
 
+// Whether a side lies along the shape's edges and not across one. In the open, all four do.
+pub fn Shape.runs_toward(self, side: Side) -> Bool {
+  match side {
+    :n | :s => not @has(:n) and not @has(:s)
+    :e | :w => not @has(:e) and not @has(:w)
+    :ne | :se | :sw | :nw => false
+  }
+}
+
 // Spells the shape as a tile set does, so that an artist can copy it there.
 pub fn Shape.spelling(self) -> Text {
   names = Side.all.filter(side => @has(side)).map(side => side.name)

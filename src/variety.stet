@@ -4,14 +4,14 @@
 // cell follows a plan that depends on its position alone, which its neighbors can work out too.
 import random
 import ./grid { Neighborhood, Position }
-import ./shapes { Side }
+import ./shapes { Shape, Side }
 import ./tiles { Tile }
 
 pub fn choose(choices: [Frozen<Tile>], place: Neighborhood) -> Frozen<Tile> {
   require not choices.is_empty()
   claim choices.has(result)
 
-  plan = Plan { count: choices.size, rivals: sides_that_can_repeat(choices) }
+  plan = Plan.of(choices, place.shape())
   planned = plan.choice(place.at)
   if times_beside(place, choices[planned]) == 0 { return choices[planned] }
 
@@ -46,15 +46,26 @@ fn sides_that_can_repeat(choices: [Frozen<Tile>]) -> List<Side> {
   sides
 }
 
-// `count` is the number of pictures, and `rivals` are the sides on which they could repeat.
-data Plan { count: Int, rivals: List<Side> }
+// `count` is the number of pictures, and `rivals` are the sides on which they could repeat. A loose
+// picture, such as `n?`, can repeat across an edge as well as along it.
+data Plan { count: Int, rivals: List<Side>, shape: Shape }
+
+fn Plan.of(choices: [Frozen<Tile>], shape: Shape) -> Plan {
+  Plan { count: choices.size, rivals: sides_that_can_repeat(choices), shape }
+}
 
 // Think of a chessboard. The light squares roll a die, and each dark square takes the picture that
 // its light neighbors rolled least. With more pictures than rivals, that leaves no repeat at all.
+// With fewer, it matters most that there's none along the cell's edge.
 fn Plan.choice(self, at: Position) -> Int {
   if (at.x + at.y) % 2 == 0 { return @roll(at) }
-  rolled_beside = @rivals.map(side => @roll(at.step(side)))
-  cheapest(@count, @roll(at), index => rolled_beside.count(other => other == index))
+  rolls = @rivals.map(side => (@roll(at.step(side)), @shape.runs_toward(side)))
+  cheapest(@count, @roll(at), index => {
+    (
+      rolls.count(((roll, is_along)) => is_along and roll == index),
+      rolls.count(((roll, _)) => roll == index),
+    )
+  })
 }
 
 fn Plan.roll(self, at: Position) -> Int {

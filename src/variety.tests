@@ -1,11 +1,16 @@
 import ./drawing { drawn, grid_of }
 import ./fixer
+import ./repairs
 import ./tiles
 
-// Fixes the rows with a tile set that has a picture of this shape for each letter.
-fn fixed(rows: [Str], letters: Str, shape: Str) -> List<Text> {
+// Returns a tile set that has a picture of this shape for each letter.
+fn tile_set_of(letters: Str, shape: Str) -> tiles.TileSet {
   pictures = letters.char_list().map(letter => "{letter} water blocked {shape}\n").join("")
-  tile_set = tiles.parse(". grass walkable any\n~ water blocked sketch\n{pictures}")
+  tiles.parse(". grass walkable any\n~ water blocked sketch\n{pictures}")
+}
+
+fn fixed(rows: [Str], letters: Str, shape: Str) -> List<Text> {
+  tile_set = tile_set_of(letters, shape)
   drawn(fixer.fix(tile_set, grid_of(tile_set, rows)).grid).split('/').map(row => copy row)
 }
 
@@ -46,3 +51,107 @@ test "a new tile differs from the designer's beside it, and from the next new on
 test "the designer's own repeats are kept" { expect fixed(["...", "aaa"], "abc", "n")[1] == "aaa" }
 
 test "a lone picture is used even beside itself" { expect fixed(["a~~"], "a", "middle") == ["aaa"] }
+
+const size = 8
+type Offset = i32 where it <= i32.max_value() - size
+type Cut = Int where 0 < it < size
+
+// Where a square level lies, and where it's cut into four rooms.
+data Site { left: Offset, top: Offset, cut_x: Cut, cut_y: Cut }
+
+// Like `fixed`, but goes through a level file.
+fn Site.fixed(self, rows: [Text], letters: Str, shape: Str) -> List<Text> {
+  var file = "", cells = List<(Int, Int)>()
+  for (top, bottom) in [(Int(@cut_y), size), (0, Int(@cut_y))] {
+    for (left, right) in [(0, Int(@cut_x)), (Int(@cut_x), size)] {
+      file.add("room r at {left + @left} {top + @top}\n")
+      for y in top..bottom {
+        for x in left..right {
+          file.add("{rows[y][x..x + 1]} ")
+          cells.push((x, y))
+        }
+
+        file.add("\n")
+      }
+    }
+  }
+
+  codes = repairs.repair(tile_set_of(letters, shape), file).text
+    .lines()
+    .filter(line => not line.starts_with("room"))
+    .flat_map(line => line.words().map(word => copy word))
+  var after = List.filled(size, List.filled(size, ""))
+  for index, (x, y) in cells { after[y][x] = codes[index] }
+  after.map(row => row.join(""))
+}
+
+fn transposed(rows: [Text]) -> List<Text> {
+  List.filled_by(size, x => rows.map(row => row[x..x + 1]).join(""))
+}
+
+test "three pictures never repeat along any straight edge, wherever its rooms lie" (site: Site) {
+  for (shape, is_upright, row_kinds, shore) in [
+    ("n", false, ".~~~~~~~", 1),
+    ("s", false, "~~~~~...", 4),
+    ("w", true, "...~~~~~", 3),
+    ("e", true, "~~~~~~~.", 6),
+    ("n s", false, "..~.....", 2),
+    ("e w", true, "..~.....", 2),
+    // These pictures also fit elsewhere, so they could repeat on more sides.
+    ("n?", false, ".~~~~~~~", 1),
+    ("e? w?", true, "..~.....", 2),
+    ("any", false, "~~~~~...", 4),
+    ("any", true, "...~~~~~", 3),
+  ] {
+    rows = row_kinds.char_list().map(kind => "{kind}".repeat(size))
+    after = if is_upright {
+      transposed(site.fixed(transposed(rows), "abc", shape))
+    } else {
+      site.fixed(rows, "abc", shape)
+    }
+
+    expect not has_repeat(after[shore]) and not after[shore].contains("~")
+  }
+}
+
+test "five pictures never repeat in the open, wherever its rooms lie" (site: Site) {
+  for shape in ["middle", "n? se?", "any"] {
+    lake = site.fixed(List.filled(size, "~".repeat(size)), "abcde", shape)
+    expect not (lake + transposed(lake)).any(row => has_repeat(row) or row.contains("~"))
+  }
+}
+
+type Finished = a | b | c | d | e
+type Place = Int where 0 <= it < size
+
+test "in the open, new tiles repeat only each other, and only if both touch a finished one" (
+  site: Site,
+  finished: List<(Place, Place, Finished)>,
+) {
+  typed = List.filled_by(
+    size,
+    y => List
+      .filled_by(size, x => {
+        finished.first_where(((at_x, at_y, _)) => at_x == x and at_y == y)?.2.name else "~"
+      })
+      .join(""),
+  )
+
+  lake = site.fixed(typed, "abcde", "middle")
+  for (before, after) in [(typed, lake), (transposed(typed), transposed(lake))] {
+    for y in 0..size {
+      for x in 1..size {
+        if after[y][x - 1] != after[y][x] { continue }
+        expect before[y][x - 1..=x] != "~~"
+          or (touches_finished(before, x - 1, y) and touches_finished(before, x, y))
+        expect (before[y][x - 1] == '~') == (before[y][x] == '~')
+      }
+    }
+  }
+}
+
+fn touches_finished(rows: [Text], x: Int, y: Int) -> Bool {
+  [(0, -1), (1, 0), (0, 1), (-1, 0)].any(((dx, dy)) => {
+    rows.get(y + dy) is some(row) and row.get(x + dx) is some(code) and code != '~'
+  })
+}
