@@ -40,9 +40,21 @@ pub fn fix(tile_set: TileSet, grid: Grid) -> Outcome {
         and lacks_picture(tile_set, grid, at))
   }
 
+  // The shape that's listed is the one that the cell needs, so a picture drawn for it would suit.
+  claim every at, shape in result.not_drawn {
+    every tile: Tile { tile.fits(shape) == suits(tile, result.grid, at) }
+  }
+
   // Any new tile comes from the tile set.
   claim every at, cell in grid {
     result.grid[at] == cell or tile_set.of_kind(cell.tile.kind).has(result.grid[at].tile)
+  }
+
+  // No picture that suits the cell leaves fewer sides open than its new one.
+  claim every at, cell in grid {
+    result.grid[at] == cell or every tile in tile_set.of_kind(cell.tile.kind) {
+      not suits(tile, grid, at) or result.grid[at].tile.looseness() <= tile.looseness()
+    }
   }
 
   // The lemmas below rest on this: what becomes of a cell depends on its neighborhood alone.
@@ -137,8 +149,14 @@ fn judge(tile_set: TileSet, place: Neighborhood) -> Verdict {
     tile_set.of_kind(was.kind).has(tile) and tile.fits(place.shape())
   }
 
-  claim if result is :not_drawn(_) {
-    every tile in tile_set.of_kind(was.kind) { not tile.fits(place.shape()) }
+  claim if result is :replace(chosen) {
+    every tile in tile_set.of_kind(was.kind) {
+      not tile.fits(place.shape()) or chosen.looseness() <= tile.looseness()
+    }
+  }
+
+  claim if result is :not_drawn(listed) {
+    listed == place.shape() and every tile in tile_set.of_kind(was.kind) { not tile.fits(listed) }
   }
 
   shape = place.shape()
@@ -151,6 +169,12 @@ fn judge(tile_set: TileSet, place: Neighborhood) -> Verdict {
 // A picture that fits loosely is only a fallback for one that was drawn for this very shape.
 fn best_fits(tiles: [Frozen<Tile>], shape: Shape) -> List<Frozen<Tile>> {
   claim every tile in result { tiles.has(tile) and tile.fits(shape) }
+  claim every chosen in result {
+    every tile in tiles {
+      not tile.fits(shape) or chosen.looseness() <= tile.looseness()
+    }
+  }
+
   claim if result.is_empty() {
     every tile in tiles { not tile.fits(shape) }
   }

@@ -66,3 +66,18 @@ test "it makes no difference where the rooms' borders run" (
 ) {
   expect corrected(world).cells == corrected(World { ..world, wished_rooms }).cells
 }
+
+test "whatever its neighbors, a cell is fixed once the line that was listed for it is added" {
+  for kind in ["water blocked sketch", "water walkable sketch +lily"] {
+    tile_text = ". grass walkable any\n~ {kind}\n"
+    for bits in 0..256 {
+      codes = List.filled_by(8, i => if ((bits >> i) & 1) == 1 { ".!" } else { "~!" })
+      level =
+        "room a at -1 -1\n{codes[..3].join(" ")}\n{codes[3]} ~ {codes[4]}\n{codes[5..].join(" ")}"
+      [Finding { event: :not_drawn(line), .. }] =
+        repair(tiles.parse(tile_text), level).findings else panic("the middle cell alone is listed")
+
+      expect repair(tiles.parse("{tile_text}N {line}"), level).text == level.replace(" ~ ", " N ")
+    }
+  }
+}

@@ -18,6 +18,8 @@ pub fn Tile.fits(self, shape: Shape) -> Bool { @fit is some(fit) and fit.accepts
 
 // Counts the sides that the tile leaves open. The fewer, the more exactly it was drawn for a place.
 pub fn Tile.looseness(self) -> Int {
+  claim if @fit is some(fit) { result == fit.borders.count(border => border == :either) }
+
   Side.all.count(side => @fit is none or @fit?.border(side) == :either)
 }
 
