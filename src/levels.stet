@@ -22,13 +22,14 @@ pub fn parse(tile_set: TileSet, file: Str) -> Level {
   from file
 
   var level = Level { file }
-  lines.each_line(file, line => {
+  for line in lines.of(file) {
+    if line.words.is_empty() { continue }
     if line.words[0].text == room_keyword {
       level.rooms.push(parse_room(line))
     } else {
       level.add_row(tile_set, line)
     }
-  })
+  }
 
   if level.rooms.is_empty() {
     fail Mistake { line_number: 1, message: "the level has no rooms" }

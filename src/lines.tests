@@ -1,8 +1,8 @@
 fn words_found(file: Str) -> Text {
   var found = List<Text>()
-  each_line(file, line => {
+  for line in of(file) {
     for word in line.words { found.push("{line.number}:{word.text}@{word.offset}") }
-  })
+  }
 
   found.join(" ")
 }

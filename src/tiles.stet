@@ -51,14 +51,15 @@ fn TileSet.add(edit self, take tile: Tile) {
 
 pub fn parse(file: Str) -> TileSet {
   var tile_set = TileSet {}
-  lines.each_line(file, line => {
+  for line in lines.of(file) {
+    if line.words.is_empty() { continue }
     tile = parse_tile(line)
     if tile_set.find(tile.code) is not none {
       fail line.mistake("the code '{tile.code}' is defined twice")
     }
 
     tile_set.add(tile)
-  })
+  }
 
   tile_set
 }
