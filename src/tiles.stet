@@ -1,5 +1,5 @@
 // A tile set, which has a line for each tile: CODE TERRAIN walkable|blocked SHAPE... [+DECORATION]
-import ./lines { Line }
+import ./lines { Line, is_word, line_count, words_on }
 import ./shapes { Border, Fit, Shape, Side, adjoining_edges }
 
 // In a level, this word begins a room, and this mark after a code pins the tile.
@@ -33,25 +33,54 @@ pub type TileSet {
 
   claim every _, tile in @by_code { @by_kind.get(tile.kind) is some(family) and family.has(tile) }
 
-pub fn TileSet.find(self, code: Str) -> read Frozen<Tile>? { @by_code.get(code) }
+  // A tile is found under its own code, so writing that code in a level means that very tile.
+  claim every code, tile in @by_code { tile.code == code and is_code(code) }
+  claim every _, family in @by_kind {
+    every tile in family { @by_code.get(tile.code) == tile }
+  }
+
+// True of a word that a level can't take for a comment, a room's heading or a pinned tile.
+pub spec fn is_code(word: [u8]) -> Bool {
+  is_word(word) and word != room_keyword.bytes and not word.has('!')
+}
+
+pub spec fn TileSet.has(self, tile: Frozen<Tile>) -> Bool { @by_code.get(tile.code) == tile }
+
+pub fn TileSet.find(self, code: Str) -> read Frozen<Tile>? {
+  claim if result is some(tile) { @has(tile) and tile.code == code }
+
+  @by_code.get(code)
+}
 
 // Returns the tiles of one kind, in the order of the file.
 pub fn TileSet.of_kind(self, kind: Kind) -> [Frozen<Tile>] {
-  claim every tile in result { tile.kind == kind }
+  claim every tile in result { tile.kind == kind and @has(tile) }
   claim every _, tile in @by_code { tile.kind != kind or result.has(tile) }
 
   @by_kind.get(kind) else []
 }
 
 fn TileSet.add(edit self, take tile: Tile) {
+  proved require is_code(tile.code) and not @by_code.has(tile.code)
+
   shared_tile = Frozen.of(tile)
   @by_code[shared_tile.code] = shared_tile
   @by_kind.get_or_insert(shared_tile.kind, []).push(shared_tile)
 }
 
 pub fn parse(file: Str) -> TileSet {
+  // Every line gives a tile that's as it was written, and there are no other tiles.
+  claim if succeeds {
+    every line in 0..line_count(file) { result.has_line(words_on(file, line)) }
+  }
+
+  claim if succeeds { result.is_from_lines(file, line_count(file)) }
+
   var tile_set = TileSet {}
   for line in lines.of(file) {
+    invariant _rest.file == file and tile_set.is_from_lines(file, _rest.done)
+    invariant every done in 0.._rest.done { tile_set.has_line(words_on(file, done)) }
+
     if line.words.is_empty() { continue }
     tile = parse_tile(line)
     if tile_set.find(tile.code) is not none {
@@ -64,7 +93,55 @@ pub fn parse(file: Str) -> TileSet {
   tile_set
 }
 
+spec fn TileSet.has_line(self, words: [[u8]]) -> Bool {
+  words.is_empty() or any _, tile in @by_code { tile.is_written_as(words) }
+}
+
+spec fn TileSet.is_from_lines(self, file: [u8], count: Int) -> Bool {
+  every _, tile in @by_code {
+    any line in 0..count { tile.is_written_as(words_on(file, line)) }
+  }
+}
+
+spec fn Tile.is_written_as(self, words: [[u8]]) -> Bool {
+  opaque
+  if words.size < 4 { return false }
+  last = words[words.size - 1]
+  words[0] == @code.bytes
+    and words[1] == @kind.terrain.bytes
+    and words[2] == @kind.ground.name.bytes
+    and if @kind.decoration is some(name) {
+      last == ['+'] + name.bytes and is_spelled(@fit, words[3..words.size - 1])
+    } else {
+      not last.starts_with("+") and is_spelled(@fit, words[3..])
+    }
+}
+
+spec fn is_spelled(fit: Fit?, words: [[u8]]) -> Bool {
+  if words == ["sketch".bytes] { return fit is none }
+  fit is some(sides) and every side: Side {
+    sides.border(side)
+      == if words == ["any".bytes] { Border.either } else { border_named(side, words) }
+  }
+}
+
+spec fn border_named(side: Side, words: [[u8]]) -> Border {
+  if words.has(side.name.bytes) {
+    :drawn
+  } else if words.has(side.name.bytes + ['?']) {
+    :either
+  } else {
+    :absent
+  }
+}
+
 fn parse_tile(line: Line) -> Tile {
+  proved require every word in line.words { is_word(word.text) }
+  claim if succeeds { is_code(result.code) }
+  claim if succeeds {
+    result.is_written_as(line.words.map(word => word.text.bytes))
+  }
+
   words = line.words.map(word => word.text)
   [code, terrain, ground_name, _, ..] =
     words else fail line.mistake("expected CODE TERRAIN walkable|blocked SHAPE... [+DECORATION]")
@@ -90,6 +167,8 @@ fn parse_tile(line: Line) -> Tile {
 }
 
 fn parse_fit(line: Line, words: [Str]) -> Fit? {
+  claim if succeeds { is_spelled(result, words.map(word => word.bytes)) }
+
   match words {
     [] => fail line.mistake("expected a shape before the decoration")
     ["sketch"] => none
@@ -100,8 +179,18 @@ fn parse_fit(line: Line, words: [Str]) -> Fit? {
 }
 
 fn parse_sides(line: Line, words: [Str]) -> Fit {
+  claim if succeeds {
+    every side: Side {
+      result.border(side) == border_named(side, words.map(word => word.bytes))
+    }
+  }
+
   var fit = Fit { borders: [Border.absent; 8] }
-  for word in words {
+  for index, word in words {
+    invariant every side: Side {
+      fit.border(side) == border_named(side, words[..index].map(done => done.bytes))
+    }
+
     side = Side.from_name(word.trim_suffix("?")) else fail line.mistake(
       "expected sides such as 'n se w?', or just 'middle', 'any' or 'sketch', "
         + "but found '{word}'"
