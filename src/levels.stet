@@ -1,11 +1,13 @@
 // A level file: rooms, each of which is a line `room NAME at X Y` and then its rows of tile codes.
+part proofs/levels
+
 import unicode
 import ./grid { Cell, Grid, Position }
 import ./layout {
   column_of, covers, has_empty_room, is_coordinate, is_heading, is_in_order, is_row, is_well_formed,
   next_row, overlaps, spelling, spells_cells, spells_level, word_for,
 }
-import ./lines { Line, Mistake, Word, line_count, words_on }
+import ./lines { Line, Mistake, Word, is_run_at, is_word, leads_to, line_count, words_on }
 import ./tiles { TileSet, pin_mark, room_keyword }
 
 // `origin` is the position of the room's top left cell.
@@ -16,7 +18,7 @@ pub data Spot { at: Position, room_index: Int, line_number: Int, offset: Int }
 
 // `spots` has one for each cell, in the order of the file.
 pub type Level {
-  file: Str,
+  pub readonly file: Str,
   pub readonly rooms: List<Room> = [],
   pub readonly spots: List<Spot> = [],
   pub readonly grid: Grid = Map(),
@@ -28,6 +30,9 @@ pub fn parse(tile_set: TileSet, file: Str) -> Level {
   // What's accepted is a level, and its cells are where the file puts them.
   claim if succeeds { spells_level(file, tile_set, result.grid) }
 
+  // There's a spot for each cell, which says where its code is written.
+  claim if succeeds { result.file == file and result.has_codes() }
+
   // No level is refused.
   claim every grid: Grid {
     if spells_level(file, tile_set, grid) { succeeds }
@@ -36,7 +41,7 @@ pub fn parse(tile_set: TileSet, file: Str) -> Level {
   var level = Level { file }
   for line in lines.of(file) {
     invariant _rest.file == file and level.file == file and 0 <= _rest.done <= line_count(file)
-    invariant every at, _ in level.grid { level.spots.any(spot => spot.at == at) }
+    invariant level.has_spots_for(_rest.done)
     invariant is_in_order(file, _rest.done)
     invariant spells_cells(file, _rest.done, tile_set, level.grid)
     invariant level.is_ready_for(_rest.done)
@@ -60,6 +65,26 @@ pub fn parse(tile_set: TileSet, file: Str) -> Level {
   }
 
   level
+}
+
+// True if the spots are those of the cells on the first `count` lines, in the order of the file.
+spec fn Level.has_spots_for(self, count: Int) -> Bool {
+  (every spot in @spots { 1 < spot.line_number <= count and spot.is_in(@file) })
+    and (every index in 1..@spots.size { @spots[index - 1].is_before(@spots[index]) })
+    and every at, _ in @grid { @spots.any(spot => spot.at == at) }
+}
+
+spec fn Spot.is_before(self, other: Spot) -> Bool {
+  @line_number < other.line_number or (@line_number == other.line_number and @at.x < other.at.x)
+}
+
+spec fn Spot.is_in(self, file: [u8]) -> Bool {
+  line = @line_number - 1
+  word = word_for(file, line, @at)
+  covers(file, line, @at)
+    and is_word(word)
+    and is_run_at(file, @offset, word)
+    and leads_to(file[..@offset], line, column_of(file, line, @at))
 }
 
 // True if the last room is the one that the first `count` lines end in.
@@ -107,13 +132,11 @@ fn parse_coordinate(line: Line, word: Str) -> i32 {
 fn Level.add_row(edit self, tile_set: TileSet, line: Line) {
   spec done = line.number - 1
   proved require line.is_from(@file) and is_row(words_on(@file, done))
-  proved require every at, _ in @grid { @spots.any(spot => spot.at == at) }
+  proved require @has_spots_for(done)
   proved require @is_ready_for(done) and spells_cells(@file, done, tile_set, @grid)
   claim @file == old @file and @rooms.size == (old @rooms).size
   claim every index in 0..@rooms.size - 1 { @rooms[index] == (old @rooms)[index] }
-  claim if succeeds {
-    every at, _ in @grid { @spots.any(spot => spot.at == at) }
-  }
+  claim if succeeds { @has_spots_for(done + 1) }
 
   claim if succeeds { is_well_formed(@file, done) and not overlaps(@file, done) }
   claim if succeeds {
@@ -144,7 +167,10 @@ fn Level.add_row(edit self, tile_set: TileSet, line: Line) {
       }
     }
 
-    invariant every other, _ in @grid { @spots.any(spot => spot.at == other) }
+    invariant @has_spots_for(done + 1)
+    invariant every spot in @spots {
+      spot.line_number <= done or spot.at.x < room.origin.x + column
+    }
 
     at = Position { x: room.origin.x + column, y: room.origin.y + room.height }
     if @room_at(at) is some(other) {
@@ -187,22 +213,106 @@ pub fn Level.describe(self, spot: Spot) -> Text {
 
 // Returns the file with the codes of `fixed`, which has the same cells as the level's own grid.
 pub fn Level.rewritten(self, fixed: Grid) -> Text {
+  proved require @has_codes() and keeps_pins(@grid, fixed)
+  claim @is_rewritten_as(fixed, result)
+  claim if every at, cell in @grid { fixed[at].tile.code == cell.tile.code } { result == @file }
+
   var output = "", copied_to = 0
-  for spot in @spots {
+  spec var pieces: List<List<u8>> = []
+  for index, spot in @spots {
+    invariant 0 <= copied_to <= @start_of(index) <= @file.size
+    invariant pieces.size == index
+    invariant every done in 0..index { @is_piece(fixed, done, pieces[done]) }
+    invariant output.bytes + @file.bytes[copied_to..@start_of(index)]
+      == @file.bytes[..@start_of(0)] + joined(pieces)
+    invariant if every at, cell in @grid { fixed[at].tile.code == cell.tile.code } {
+      copied_to == 0 and output.is_empty()
+    }
+
+    proof code_is_written(self, index)
     was = @grid[spot.at].tile.code
     now = fixed[spot.at].tile.code
-    if now == was { continue }
+    if now == was {
+      spec pieces = pieces + [@file.bytes[spot.offset..@start_of(index + 1)]]
+      continue
+    }
 
     code_end = spot.offset + was.size
     gap_end = @file.skip(code_end, " ")
+    spaces = resized_gap(gap_end - code_end, was, now)
     output.add(@file[copied_to..spot.offset])
     output.add(now)
-    output.add(" ".repeat(resized_gap(gap_end - code_end, was, now)))
+    output.add(" ".repeat(spaces))
     copied_to = gap_end
+    prove gap_end == end_of_spaces(@file, code_end)
+    spec pieces =
+      pieces + [now.bytes + repeated_byte(' ', spaces) + @file.bytes[gap_end..@start_of(index + 1)]]
+    prove @is_piece(fixed, index, pieces[index])
   }
 
   output.add(@file[copied_to..])
+  spec cut = Cut { pieces }
+  prove @is_made_of(fixed, cut.pieces, output)
   output
+}
+
+// True if `text` is the level's file, but for the codes that `fixed` changes and the spaces after
+// them.
+pub spec fn Level.is_rewritten_as(self, fixed: Grid, text: [u8]) -> Bool {
+  any cut: Cut { @is_made_of(fixed, cut.pieces, text) }
+}
+
+// Each piece runs from one cell's code up to the next one's, or to the end of the file.
+spec data Cut { pieces: List<List<u8>> }
+
+spec fn Level.is_made_of(self, fixed: Grid, pieces: [[u8]], text: [u8]) -> Bool {
+  opaque
+  pieces.size == @spots.size
+    and 0 <= @start_of(0) <= @file.size
+    and text == @file.bytes[..@start_of(0)] + joined(pieces)
+    and every index, piece in pieces { @is_piece(fixed, index, piece) }
+}
+
+spec fn Level.is_piece(self, fixed: Grid, index: Int, piece: [u8]) -> Bool {
+  opaque
+  spot = @spots.get(index) else return false
+  was = @grid.get(spot.at)?.tile.code else return false
+  now = fixed.get(spot.at)?.tile.code else return false
+  code_end = spot.offset + was.size
+  gap_end = end_of_spaces(@file, code_end)
+  end = @start_of(index + 1)
+  if not (0 <= spot.offset and gap_end <= end <= @file.size) { return false }
+  if now == was { return piece == @file.bytes[spot.offset..end] }
+
+  spaces = piece.size - now.size - (end - gap_end)
+  piece == now.bytes + repeated_byte(' ', spaces) + @file.bytes[gap_end..end]
+    and (spaces > 0) == (gap_end > code_end)
+}
+
+spec fn Level.start_of(self, index: Int) -> Int { @spots.get(index)?.offset else @file.size }
+spec fn joined(pieces: [[u8]]) -> [u8] { pieces.flat_map(piece => piece) }
+
+spec fn end_of_spaces(file: [u8], from: Int) -> Int {
+  decreases file.size - from
+  claim result >= from and file.get(result) != ' '
+  claim every offset in from..result { file.get(offset) == ' ' }
+
+  if file.get(from) == ' ' { end_of_spaces(file, from + 1) } else { from }
+}
+
+// True if each cell has a spot, at which its code is written.
+pub spec fn Level.has_codes(self) -> Bool {
+  @has_spots_for(line_count(@file)) and every spot in @spots {
+    @grid.get(spot.at) is some(cell)
+      and word_for(@file, spot.line_number - 1, spot.at) == spelling(cell)
+  }
+}
+
+// True if the grids have the same cells and pins, and each pinned tile is kept.
+pub spec fn keeps_pins(grid: Grid, fixed: Grid) -> Bool {
+  (every at: Position { fixed.has(at) == grid.has(at) }) and every at, cell in grid {
+    if cell.is_pinned { fixed[at] == cell } else { not fixed[at].is_pinned }
+  }
 }
 
 // The spaces after a code make up for a change in its width, so that columns stay lined up.
