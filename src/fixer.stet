@@ -50,6 +50,10 @@ pub fn fix(tile_set: TileSet, grid: Grid) -> Outcome {
     result.grid[at] == cell or tile_set.of_kind(cell.tile.kind).has(result.grid[at].tile)
   }
 
+  claim every at, cell in grid {
+    result.grid[at] == cell or tile_set.has(result.grid[at].tile)
+  }
+
   // No picture that suits the cell leaves fewer sides open than its new one.
   claim every at, cell in grid {
     result.grid[at] == cell or every tile in tile_set.of_kind(cell.tile.kind) {
@@ -109,14 +113,17 @@ pub proof fn an_edit_stays_local(
   }
 }
 
-pub proof fn a_second_run_changes_nothing(tile_set: TileSet, grid: Grid) {
-  claim fix(tile_set, fix(tile_set, grid).grid).grid == fix(tile_set, grid).grid
+// `again` is the fixed grid as a second run reads it, perhaps with its cells in another order.
+pub proof fn a_second_run_changes_nothing(tile_set: TileSet, grid: Grid, again: Grid) {
+  require again == fix(tile_set, grid).grid
+  claim fix(tile_set, again).grid == again
 
   once = fix(tile_set, grid)
-  twice = fix(tile_set, once.grid)
-  only_terrain_matters(grid, once.grid)
-  prove every at, _ in grid { twice.grid[at] == once.grid[at] } by {
-    prove if once.not_drawn.has(at) { lacks_picture(tile_set, once.grid, at) }
+  twice = fix(tile_set, again)
+  only_terrain_matters(grid, again)
+  only_terrain_matters(once.grid, again)
+  prove every at, _ in grid { twice.grid[at] == again[at] } by {
+    prove if once.not_drawn.has(at) { lacks_picture(tile_set, again, at) }
   }
 }
 

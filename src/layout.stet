@@ -3,9 +3,25 @@ import ./grid { Cell, Grid, Position }
 import ./lines { line_count, words_on }
 import ./tiles { TileSet }
 
+pub spec fn is_level(file: [u8], tile_set: TileSet) -> Bool {
+  is_laid_out(file) and every line in 0..line_count(file) {
+    every at: Position {
+      if covers(file, line, at) {
+        any cell: Cell {
+          tile_set.has(cell.tile) and word_for(file, line, at) == spelling(cell)
+        }
+      }
+    }
+  }
+}
+
 // True if the file is a level, and this is its grid: each word of each row is the cell at its
 // position, and there are no other cells.
 pub spec fn spells_level(file: [u8], tile_set: TileSet, grid: Grid) -> Bool {
+  opaque
+
+  claim if result { is_level(file, tile_set) }
+
   is_laid_out(file) and spells_cells(file, line_count(file), tile_set, grid)
 }
 
@@ -105,4 +121,54 @@ pub spec fn column_of(file: [u8], line: Int, at: Position) -> Int { at.x - next_
 
 pub spec fn word_for(file: [u8], line: Int, at: Position) -> [u8] {
   words_on(file, line).get(column_of(file, line, at)) else []
+}
+
+// True if the files differ at most in which words fill their rows.
+pub spec fn have_same_layout(first: [u8], second: [u8]) -> Bool {
+  line_count(first) == line_count(second) and every line in 0..line_count(first) {
+    was = words_on(first, line)
+    now = words_on(second, line)
+    was.size == now.size and is_heading(was) == is_heading(now) and (is_row(was) or was == now)
+  }
+}
+
+pub proof fn cells_stay_in_place(first: [u8], second: [u8]) {
+  require have_same_layout(first, second)
+  claim every count in 0..=line_count(first) { next_row(first, count) == next_row(second, count) }
+  claim every line in 0..line_count(first) {
+    every at: Position { covers(first, line, at) == covers(second, line, at) }
+  }
+
+  claim if is_laid_out(first) { is_laid_out(second) }
+
+  prove every count in 0..=line_count(first) { next_row(first, count) == next_row(second, count) }
+  prove every line in 0..line_count(first) {
+    every at: Position { covers(first, line, at) == covers(second, line, at) }
+  }
+}
+
+// So a file can be read in only one way.
+pub proof fn a_level_has_one_grid(file: [u8], tile_set: TileSet, first: Grid, second: Grid) {
+  require spells_level(file, tile_set, first) and spells_level(file, tile_set, second)
+  claim first == second
+
+  prove every at, cell in first {
+    second.has(at)
+      and spelling(cell) == spelling(second[at])
+      and tile_set.has(cell.tile)
+      and tile_set.has(second[at].tile)
+  }
+
+  prove every at, cell in first { cell == second[at] } by {
+    a_word_has_one_cell(tile_set, cell, second[at])
+  }
+
+  prove every at, _ in second { first.has(at) }
+}
+
+proof fn a_word_has_one_cell(tile_set: TileSet, first: Cell, second: Cell) {
+  require tile_set.has(first.tile)
+    and tile_set.has(second.tile)
+    and spelling(first) == spelling(second)
+  claim first == second
 }

@@ -4,11 +4,12 @@ part proofs/levels
 import unicode
 import ./grid { Cell, Grid, Position }
 import ./layout {
-  column_of, covers, has_empty_room, is_coordinate, is_heading, is_in_order, is_row, is_well_formed,
-  next_row, overlaps, spelling, spells_cells, spells_level, word_for,
+  column_of, covers, has_empty_room, have_same_layout, is_coordinate, is_heading, is_in_order,
+  is_level, is_row, is_well_formed, next_row, overlaps, spelling, spells_cells, spells_level,
+  word_for,
 }
 import ./lines { Line, Mistake, Word, is_run_at, is_word, leads_to, line_count, words_on }
-import ./tiles { TileSet, pin_mark, room_keyword }
+import ./tiles { TileSet, is_code, pin_mark, room_keyword }
 
 // `origin` is the position of the room's top left cell.
 pub data Room { name: Text, origin: Position, line_number: Int, width: Int = 0, height: Int = 0 }
@@ -27,16 +28,12 @@ pub type Level {
 pub fn parse(tile_set: TileSet, file: Str) -> Level {
   from file
 
-  // What's accepted is a level, and its cells are where the file puts them.
+  // Every level is accepted and nothing else is, and its cells are where the file puts them.
+  claim succeeds == is_level(file, tile_set)
   claim if succeeds { spells_level(file, tile_set, result.grid) }
 
   // There's a spot for each cell, which says where its code is written.
   claim if succeeds { result.file == file and result.has_codes() }
-
-  // No level is refused.
-  claim every grid: Grid {
-    if spells_level(file, tile_set, grid) { succeeds }
-  }
 
   var level = Level { file }
   for line in lines.of(file) {
@@ -143,9 +140,7 @@ fn Level.add_row(edit self, tile_set: TileSet, line: Line) {
     @is_ready_for(done + 1) and spells_cells(@file, done + 1, tile_set, @grid)
   }
 
-  claim every grid: Grid {
-    if spells_level(@file, tile_set, grid) { succeeds }
-  }
+  claim if is_level(@file, tile_set) { succeeds }
 
   room = @rooms.last() else fail line.mistake("expected 'room NAME at X Y' before the first row")
   if room.height > 0 and line.words.size != room.width {
@@ -302,6 +297,7 @@ spec fn end_of_spaces(file: [u8], from: Int) -> Int {
 
 // True if each cell has a spot, at which its code is written.
 pub spec fn Level.has_codes(self) -> Bool {
+  opaque
   @has_spots_for(line_count(@file)) and every spot in @spots {
     @grid.get(spot.at) is some(cell)
       and word_for(@file, spot.line_number - 1, spot.at) == spelling(cell)
