@@ -22,14 +22,18 @@ const all_well: u8 = 0
 const needs_attention: u8 = 1
 const unusable_file: u8 = 2
 
+// Nothing is written in any other way.
+claim never uses files except [files.read, repair_in_place]
+
 fn main() -> u8 {
+  claim never uses repair_in_place except [run]
+
   options = cli.read<Options>("tilefix") catch e { return cli.report(e) }
   run(options)
 }
 
 fn run(options: Options) -> u8 {
   claim if options.check { repair_in_place never called }
-  claim never uses files except [files.read, repair_in_place]
 
   reporting_failure(options.tile_set, () => {
     tile_set = tiles.parse(io.read_text(options.tile_set.path()))
@@ -57,8 +61,18 @@ fn run_level(tile_set: TileSet, file: cli.File, is_check: Bool) -> u8 {
 
 // If the designer saves the file meanwhile, `update` starts again from what they saved.
 fn repair_in_place(tile_set: TileSet, path: Path) -> Repair {
+  claim never uses files except [io.update]
+  claim io.update.calls.size <= 1
+
   var repair = Repair {}
   io.update(path, contents => {
+    // What's saved is the repair of what was read. If this fails, nothing is saved.
+    claim if succeeds {
+      contents is some(had)
+        and had.utf8() is some(typed)
+        and result == repairs.repair(tile_set, typed).text.bytes
+    }
+
     bytes = contents else fail io.error(path, :missing)
     text = bytes.utf8() else fail io.error(path, :not_utf8)
     repair = repairs.repair(tile_set, text)
