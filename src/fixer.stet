@@ -1,7 +1,7 @@
 // Decides which tile belongs in each cell.
 import ./grid { Cell, Grid, Neighborhood, Position, only_terrain_matters, suits }
-import ./shapes { Shape }
-import ./tiles { Tile, TileSet }
+import ./shapes { Shape, Side }
+import ./tiles { Tile, TileSet, are_distinct }
 import ./variety
 
 // `not_drawn` means that the tile doesn't fit, and stays because no picture of its kind does.
@@ -127,6 +127,45 @@ pub proof fn a_second_run_changes_nothing(tile_set: TileSet, grid: Grid, again: 
   }
 }
 
+// In a fresh sketch, two cells side by side that need the same shape get different pictures, given
+// three pictures along an edge or five in the open.
+pub proof fn a_fresh_sketch_never_repeats(tile_set: TileSet, grid: Grid, at: Position, side: Side) {
+  require side is :e | :s and grid.has(at) and grid.has(at.step(side))
+
+  spec kind = grid[at].tile.kind
+  spec shape = Neighborhood.of(grid, at).shape()
+
+  require every _, cell in grid {
+    tile_set.has(cell.tile)
+      and (cell.tile.kind != kind or (cell.tile.fit is none and not cell.is_pinned))
+  }
+
+  require grid[at.step(side)].tile.kind == kind
+    and Neighborhood.of(grid, at.step(side)).shape() == shape
+  require best_fits(tile_set.of_kind(kind), shape).size >= variety.pictures_needed(shape)
+
+  claim fix(tile_set, grid).grid[at].tile.code != fix(tile_set, grid).grid[at.step(side)].tile.code
+
+  next = at.step(side)
+  outcome = fix(tile_set, grid)
+  choices = best_fits(tile_set.of_kind(kind), shape)
+  (first, second) = (Neighborhood.of(grid, at), Neighborhood.of(grid, next))
+  prove is_as_judged(tile_set, grid, at, outcome.grid[at], outcome.not_drawn.get(at))
+  prove is_as_judged(tile_set, grid, next, outcome.grid[next], outcome.not_drawn.get(next))
+  prove shape.runs_toward(side)
+  prove every tile in choices {
+    every _, cell in grid { cell.tile.code != tile.code }
+  }
+
+  prove every tile in choices {
+    not variety.is_beside(first, tile) and not variety.is_beside(second, tile)
+  }
+
+  variety.neighbors_differ(choices, first, second, side)
+  prove outcome.grid[at].tile == variety.choose(choices, first)
+  prove outcome.grid[next].tile == variety.choose(choices, second)
+}
+
 spec fn lacks_picture(tile_set: TileSet, grid: Grid, at: Position) -> Bool {
   grid.get(at) is some(cell)
     and every tile in tile_set.of_kind(cell.tile.kind) { not suits(tile, grid, at) }
@@ -182,6 +221,14 @@ fn best_fits(tiles: [Frozen<Tile>], shape: Shape) -> List<Frozen<Tile>> {
     }
   }
 
+  claim every best in tiles {
+    if best.fits(shape)
+        and every tile in tiles { not tile.fits(shape) or best.looseness() <= tile.looseness() } {
+      result.has(best)
+    }
+  }
+
+  claim if are_distinct(tiles) { are_distinct(result) }
   claim if result.is_empty() {
     every tile in tiles { not tile.fits(shape) }
   }

@@ -39,6 +39,14 @@ pub type TileSet {
     every tile in family { @by_code.get(tile.code) == tile }
   }
 
+  claim every _, family in @by_kind { are_distinct(family) }
+
+pub spec fn are_distinct(tiles: [Frozen<Tile>]) -> Bool {
+  every index, tile in tiles {
+    every earlier in 0..index { tiles[earlier].code != tile.code }
+  }
+}
+
 // True of a word that a level can't take for a comment, a room's heading or a pinned tile.
 pub spec fn is_code(word: [u8]) -> Bool {
   is_word(word) and word != room_keyword.bytes and not word.has('!')
@@ -55,6 +63,7 @@ pub fn TileSet.find(self, code: Str) -> read Frozen<Tile>? {
 // Returns the tiles of one kind, in the order of the file.
 pub fn TileSet.of_kind(self, kind: Kind) -> [Frozen<Tile>] {
   claim every tile in result { tile.kind == kind and @has(tile) }
+  claim are_distinct(result)
   claim every _, tile in @by_code { tile.kind != kind or result.has(tile) }
 
   @by_kind.get(kind) else []

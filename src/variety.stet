@@ -2,6 +2,8 @@
 //
 // Looking at what was just chosen next door would let one edit ripple along a whole shore. So each
 // cell follows a plan that depends on its position alone, which its neighbors can work out too.
+part proofs/variety
+
 import random
 import ./grid { Neighborhood, Position }
 import ./shapes { Shape, Side }
@@ -10,6 +12,12 @@ import ./tiles { Tile }
 pub fn choose(choices: [Frozen<Tile>], place: Neighborhood) -> Frozen<Tile> {
   require not choices.is_empty()
   claim choices.has(result)
+
+  // A picture that's already next door is only taken if all of them are.
+  claim not is_beside(place, result) or every tile in choices { is_beside(place, tile) }
+  claim if every tile in choices { not is_beside(place, tile) } {
+    result == choices[Plan.of(choices, place.shape()).choice(place.at)]
+  }
 
   plan = Plan.of(choices, place.shape())
   planned = plan.choice(place.at)
@@ -26,16 +34,35 @@ pub fn choose(choices: [Frozen<Tile>], place: Neighborhood) -> Frozen<Tile> {
   ]
 }
 
+// How many pictures it takes never to repeat: three along an edge, and five in the open.
+pub spec fn pictures_needed(shape: Shape) -> Int {
+  if shape.has(:n) or shape.has(:e) or shape.has(:s) or shape.has(:w) { 3 } else { 5 }
+}
+
+// True if the designer typed this picture above, below, left or right of the cell.
+pub spec fn is_beside(place: Neighborhood, tile: Tile) -> Bool {
+  any side in 0..4 { place.around[side]?.code == tile.code }
+}
+
 fn holds(place: Neighborhood, side: Side, tile: Tile) -> Bool {
   place.around[Int(side)] is some(other) and other.code == tile.code
 }
 
 fn times_beside(place: Neighborhood, tile: Tile) -> Int {
+  claim result >= 0 and (result > 0) == is_beside(place, tile)
+
   [Side.n, :e, :s, :w].count(side => holds(place, side, tile))
 }
 
 // A north shore can repeat to its east and west, but not above or below itself.
 fn sides_that_can_repeat(choices: [Frozen<Tile>]) -> List<Side> {
+  claim result == [] or result == [:n, :s] or result == [:e, :w] or result == [:n, :s, :e, :w]
+  claim every shape: Shape {
+    if choices.size > 0 and choices[0].fits(shape) {
+      every side: Side { not shape.runs_toward(side) or result.has(side) }
+    }
+  }
+
   var sides = List<Side>()
   for axis in [[Side.n, :s], [Side.e, :w]] {
     if choices.any(tile => axis.all(side => tile.fit?.border(side) != :drawn)) {
@@ -58,14 +85,43 @@ fn Plan.of(choices: [Frozen<Tile>], shape: Shape) -> Plan {
 // its light neighbors rolled least. With more pictures than rivals, that leaves no repeat at all.
 // With fewer, it matters most that there's none along the cell's edge.
 fn Plan.choice(self, at: Position) -> Int {
+  claim 0 <= result < @count
+  claim (at.x + at.y) % 2 != 0 or result == @roll(at)
+  claim if (at.x + at.y) % 2 != 0 and @count > @rivals.count(side => @shape.runs_toward(side)) {
+    every side in @rivals {
+      not @shape.runs_toward(side) or result != @roll(at.step(side))
+    }
+  }
+
   if (at.x + at.y) % 2 == 0 { return @roll(at) }
   rolls = @rivals.map(side => (@roll(at.step(side)), @shape.runs_toward(side)))
-  cheapest(@count, @roll(at), index => {
-    (
-      rolls.count(((roll, is_along)) => is_along and roll == index),
-      rolls.count(((roll, _)) => roll == index),
-    )
-  })
+  best = cheapest(@count, @roll(at), index => repeats(rolls, index))
+
+  prove rolls.count(((_, is_along)) => is_along) == @rivals.count(side => @shape.runs_toward(side))
+  spec free = unrolled(rolls, @count)
+  prove if @count > @rivals.count(side => @shape.runs_toward(side)) { free is not none }
+  prove if free is some(index) {
+    repeats(rolls, index).0 == 0 and not (repeats(rolls, index) < repeats(rolls, best))
+  }
+
+  prove if free is not none { repeats(rolls, best).0 == 0 }
+  prove if free is not none {
+    every rolled in rolls { not rolled.1 or rolled.0 != best }
+  }
+
+  prove every index, side in @rivals {
+    rolls[index] == (@roll(at.step(side)), @shape.runs_toward(side))
+  }
+
+  best
+}
+
+// Counts the rivals that rolled this picture: those along the edge, and all of them.
+fn repeats(rolls: [(Int, Bool)], index: Int) -> (Int, Int) {
+  (
+    rolls.count(((roll, is_along)) => is_along and roll == index),
+    rolls.count(((roll, _)) => roll == index),
+  )
 }
 
 fn Plan.roll(self, at: Position) -> Int {
@@ -75,8 +131,19 @@ fn Plan.roll(self, at: Position) -> Int {
 
 // Returns the index below `count` that costs least. A tie goes to the first from `start` on.
 fn cheapest<Cost: Ordered>(count: Int, start: Int, cost: fn(Int) -> Cost) -> Int {
+  require 0 <= start < count
+  claim 0 <= result < count
+  claim every index in 0..count { not (cost(index) < cost(result)) }
+
   var best = start
   for step in 1..count {
+    invariant 0 <= best < count
+    invariant every index in 0..count {
+      if (start <= index < start + step) or index + count < start + step {
+        not (cost(index) < cost(best))
+      }
+    }
+
     index = (start + step) % count
     if cost(index) < cost(best) { best = index }
   }
