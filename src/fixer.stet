@@ -152,7 +152,6 @@ pub proof fn a_fresh_sketch_never_repeats(tile_set: TileSet, grid: Grid, at: Pos
   (first, second) = (Neighborhood.of(grid, at), Neighborhood.of(grid, next))
   prove is_as_judged(tile_set, grid, at, outcome.grid[at], outcome.not_drawn.get(at))
   prove is_as_judged(tile_set, grid, next, outcome.grid[next], outcome.not_drawn.get(next))
-  prove shape.runs_toward(side)
   prove every tile in choices {
     every _, cell in grid { cell.tile.code != tile.code }
   }

@@ -162,8 +162,6 @@ pub proof fn a_level_has_one_grid(file: [u8], tile_set: TileSet, first: Grid, se
   prove every at, cell in first { cell == second[at] } by {
     a_word_has_one_cell(tile_set, cell, second[at])
   }
-
-  prove every at, _ in second { first.has(at) }
 }
 
 proof fn a_word_has_one_cell(tile_set: TileSet, first: Cell, second: Cell) {

@@ -215,14 +215,10 @@ pub fn Level.rewritten(self, fixed: Grid) -> Text {
   var output = "", copied_to = 0
   spec var pieces: List<List<u8>> = []
   for index, spot in @spots {
-    invariant 0 <= copied_to <= @start_of(index) <= @file.size
     invariant pieces.size == index
     invariant every done in 0..index { @is_piece(fixed, done, pieces[done]) }
     invariant output.bytes + @file.bytes[copied_to..@start_of(index)]
       == @file.bytes[..@start_of(0)] + joined(pieces)
-    invariant if every at, cell in @grid { fixed[at].tile.code == cell.tile.code } {
-      copied_to == 0 and output.is_empty()
-    }
 
     proof code_is_written(self, index)
     was = @grid[spot.at].tile.code
@@ -239,10 +235,8 @@ pub fn Level.rewritten(self, fixed: Grid) -> Text {
     output.add(now)
     output.add(" ".repeat(spaces))
     copied_to = gap_end
-    prove gap_end == end_of_spaces(@file, code_end)
     spec pieces =
       pieces + [now.bytes + repeated_byte(' ', spaces) + @file.bytes[gap_end..@start_of(index + 1)]]
-    prove @is_piece(fixed, index, pieces[index])
   }
 
   output.add(@file[copied_to..])

@@ -44,7 +44,6 @@ pub Lines is Iterator {
     end = @offset + @file[@offset..].find_or_end('\n')
     words = words_of(@file[start..end], start)
     proof line_is_found(@file, @offset, end)
-    prove words_on(@file, @done) == words_in(@file[start..end])
     prove if @done > 0 {
       every column, word in words {
         is_run_at(@file, word.offset, word.text)
@@ -75,10 +74,10 @@ fn words_of(line: Str, line_offset: Int) -> List<Word> {
 
   var words = List<Word>(), at = 0
   while at < line.size {
-    invariant 0 <= at <= line.size
     invariant at == 0 or at == line.size or is_space(line[at - 1]) or is_space(line[at])
     invariant words.size == runs_in(line.bytes[..at]).size
-    invariant words.size <= runs_in(line).size
+
+    // The words so far are the line's first runs, and none of them begins a comment.
     invariant every column, word in words {
       word.text.bytes == runs_in(line)[column]
         and is_word_in(line, word.offset - line_offset, word.text, column)
@@ -92,20 +91,13 @@ fn words_of(line: Str, line_offset: Int) -> List<Word> {
 
     end = at + (line[at..].find_in(blank) else line.size - at)
     text = line[at..end]
-    prove is_run_at(line, at, text)
     proof run_is_found(line, at, text)
     if text.starts_with("//") { break }
     words.push(Word { text, offset: line_offset + at })
     at = end
   }
 
-  prove every column in 0..words.size { not is_comment(runs_in(line)[column]) }
-  prove words.size == runs_in(line).size or is_comment(runs_in(line)[words.size])
   words
-}
-
-spec fn is_word_in(line: [u8], offset: Int, word: [u8], column: Int) -> Bool {
-  is_word(word) and is_run_at(line, offset, word) and runs_in(line[..offset]).size == column
 }
 
 // The rest of this file says, for claims, what a file's words are. Lines count from 0 here.
@@ -157,6 +149,10 @@ pub spec fn is_run_at(text: [u8], offset: Int, run: [u8]) -> Bool {
     and text[offset..end] == run
     and (offset == 0 or is_space(text[offset - 1]))
     and (end == text.size or is_space(text[end]))
+}
+
+spec fn is_word_in(line: [u8], offset: Int, word: [u8], column: Int) -> Bool {
+  is_word(word) and is_run_at(line, offset, word) and runs_in(line[..offset]).size == column
 }
 
 // True if a word that follows this text is in this column of this line.

@@ -97,9 +97,7 @@ fn Plan.choice(self, at: Position) -> Int {
   rolls = @rivals.map(side => (@roll(at.step(side)), @shape.runs_toward(side)))
   best = cheapest(@count, @roll(at), index => repeats(rolls, index))
 
-  prove rolls.count(((_, is_along)) => is_along) == @rivals.count(side => @shape.runs_toward(side))
   spec free = unrolled(rolls, @count)
-  prove if @count > @rivals.count(side => @shape.runs_toward(side)) { free is not none }
   prove if free is some(index) {
     repeats(rolls, index).0 == 0 and not (repeats(rolls, index) < repeats(rolls, best))
   }
@@ -107,10 +105,6 @@ fn Plan.choice(self, at: Position) -> Int {
   prove if free is not none { repeats(rolls, best).0 == 0 }
   prove if free is not none {
     every rolled in rolls { not rolled.1 or rolled.0 != best }
-  }
-
-  prove every index, side in @rivals {
-    rolls[index] == (@roll(at.step(side)), @shape.runs_toward(side))
   }
 
   best

@@ -19,7 +19,6 @@ proof fn code_is_written(level: Level, index: Int) {
   line = spot.line_number - 1
   if level.spots.get(index + 1) is some(next) {
     next_line = next.line_number - 1
-    prove spot.is_before(next)
     lines.words_are_in_order(
       file,
       spot.offset,
@@ -31,7 +30,6 @@ proof fn code_is_written(level: Level, index: Int) {
       next_line,
       column_of(file, next_line, next.at),
     )
-    prove file[next.offset] == word_for(file, next_line, next.at)[0]
   }
 }
 
@@ -39,8 +37,6 @@ pub proof fn a_level_is_read_as_written(tile_set: TileSet, file: Str, grid: Grid
   require spells_level(file, tile_set, grid)
   claim not (parse(tile_set, file) fails)
   claim if parse(tile_set, file) returns level { level.grid == grid }
-
-  prove is_level(file, tile_set)
 
   if parse(tile_set, file) returns level {
     layout.a_level_has_one_grid(file, tile_set, level.grid, grid)
@@ -56,19 +52,15 @@ pub proof fn rewritten_reads_back(tile_set: TileSet, level: Level, fixed: Grid, 
   claim spells_level(text, tile_set, fixed)
 
   file = level.file.bytes
-  prove every _, cell in level.grid { tile_set.has(cell.tile) }
   prove every at, cell in fixed { level.grid.has(at) and tile_set.has(cell.tile) }
-  prove every _, cell in fixed { is_code(cell.tile.code) }
   prove every cut: Cut {
     if level.is_made_of(fixed, cut.pieces, text) { has_new_codes(level, fixed, 0, text) }
   } by {
     if level.is_made_of(fixed, cut.pieces, text) {
       later_codes_are_written(level, fixed, cut.pieces, 0)
-      prove cut.pieces[0..] == cut.pieces
     }
   }
 
-  prove has_new_codes(level, fixed, 0, text)
   layout.cells_stay_in_place(file, text)
   prove every spot in level.spots {
     word_for(text, spot.line_number - 1, spot.at) == spelling(fixed[spot.at])
@@ -108,18 +100,11 @@ proof fn later_codes_are_written(level: Level, fixed: Grid, pieces: [[u8]], star
     level.file.bytes[..level.start_of(start)] + joined(pieces[start..]),
   )
 
-  file = level.file.bytes
-  if start == pieces.size {
-    prove file[..level.start_of(start)] + joined(pieces[start..]) == file
-    return
-  }
+  if start == pieces.size { return }
 
   later_codes_are_written(level, fixed, pieces, start + 1)
   prove pieces[start..] == [pieces[start]] + pieces[start + 1..]
   rest = joined(pieces[start + 1..])
-  prove joined(pieces[start..]) == pieces[start] + rest
-  prove file[..level.start_of(start)] + joined(pieces[start..])
-    == file[..level.start_of(start)] + pieces[start] + rest
   one_code_is_written(level, fixed, start, pieces[start], rest)
 }
 
@@ -145,18 +130,14 @@ proof fn one_code_is_written(level: Level, fixed: Grid, index: Int, piece: [u8],
   (word_end, end) = (spot.offset + was.size, level.start_of(index + 1))
   before = file[..spot.offset]
   prove is_word(now) and now != "room".bytes
-  prove spot.offset > 0 by { parts_one([], '\n') }
+  prove spot.offset > 0
   prove 0 <= column < words_on(first, line).size
-  prove word_end < end or (word_end == file.size and rest.is_empty())
 
   is_kept = fixed[spot.at].tile.code == level.grid[spot.at].tile.code
   gap_end = if is_kept { word_end } else { end_of_spaces(file, word_end) }
   old_spaces = gap_end - word_end
   new_spaces = piece.size - now.size - (end - gap_end)
   tail = file[gap_end..end] + rest
-  prove file[word_end..gap_end] == repeated_byte(' ', old_spaces)
-  prove file[spot.offset..end] == was + repeated_byte(' ', old_spaces) + file[gap_end..end]
-  prove piece == now + repeated_byte(' ', new_spaces) + file[gap_end..end]
   prove first == before + was + repeated_byte(' ', old_spaces) + tail
   prove second == before + now + repeated_byte(' ', new_spaces) + tail
   lines.one_word_changes(before, was, old_spaces, now, new_spaces, tail, line, column)

@@ -14,21 +14,10 @@ proof fn line_between(above: [u8], line: [u8], below: [u8]) {
     == above.parts('\n')[..line_count(above) - 1] + [line] + below.parts('\n')[1..]
 
   parts_one([], '\n')
-  parts_one(line, '\n')
-  prove (line + below).parts('\n') == [line] + below.parts('\n')[1..] by {
-    if not below.is_empty() {
-      parts_join(line, '\n', below[1..])
-      parts_join([], '\n', below[1..])
-      prove line + below == line + ['\n'] + below[1..]
-    }
-  }
 
   if not above.is_empty() {
     start = above[..above.size - 1]
-    parts_join(start, '\n', [])
     parts_join(start, '\n', line + below)
-    prove above == start + ['\n']
-    prove above + line + below == start + ['\n'] + (line + below)
   }
 }
 
@@ -43,11 +32,7 @@ proof fn line_is_found(file: [u8], start: Int, end: Int) {
   claim end == file.size or line_count(file[..end + 1]) == line + 2
 
   line_between(file[..start], file[start..end], file[end..])
-  prove file == file[..start] + file[start..end] + file[end..]
-  if end < file.size {
-    line_between(file[..start], file[start..end], ['\n'])
-    prove file[..end + 1] == file[..start] + file[start..end] + ['\n']
-  }
+  if end < file.size { line_between(file[..start], file[start..end], ['\n']) }
 }
 
 proof fn word_is_found(file: [u8], start: Int, end: Int, offset: Int, word: [u8], column: Int) {
@@ -56,10 +41,6 @@ proof fn word_is_found(file: [u8], start: Int, end: Int, offset: Int, word: [u8]
   require is_word_in(file[start..end], offset - start, word, column)
   claim is_run_at(file, offset, word)
   claim leads_to(file[..offset], line_count(file[..start]) - 1, column)
-
-  line_is_found(file[..offset], start, offset)
-  prove file[..offset][..start] == file[..start]
-  prove file[..offset][start..offset] == file[start..end][..offset - start]
 }
 
 proof fn one_run(run: [u8]) {
@@ -72,7 +53,6 @@ proof fn space_is_skipped(line: [u8], at: Int) {
   claim runs_in(line[..at + 1]) == runs_in(line[..at])
 
   runs_join(line[..at], [line[at]])
-  prove line[..at + 1] == line[..at] + [line[at]]
 }
 
 proof fn run_is_found(line: [u8], at: Int, run: [u8]) {
@@ -80,20 +60,14 @@ proof fn run_is_found(line: [u8], at: Int, run: [u8]) {
   claim runs_in(line[..at + run.size]) == runs_in(line[..at]) + [run]
   claim runs_in(line) == runs_in(line[..at]) + [run] + runs_in(line[at + run.size..])
 
-  one_run(run)
   runs_join(line[..at], run)
-  prove line[..at + run.size] == line[..at] + run
   runs_join(line[..at + run.size], line[at + run.size..])
-  prove line == line[..at + run.size] + line[at + run.size..]
 }
 
 proof fn spaces_are_skipped(count: Int, rest: [u8]) {
   claim runs_in(repeated_byte(' ', count) + rest) == runs_in(rest)
 
-  if count > 0 {
-    spaces_are_skipped(count - 1, [' '] + rest)
-    prove repeated_byte(' ', count) + rest == repeated_byte(' ', count - 1) + ([' '] + rest)
-  }
+  if count > 0 { spaces_are_skipped(count - 1, [' '] + rest) }
 }
 
 // Says how a text falls into lines and runs when it has a run, and then some spaces, in its middle.
@@ -115,19 +89,15 @@ proof fn run_between(before: [u8], run: [u8], spaces: Int, rest: [u8]) {
   (left, right) = (before[start..], rest[..end])
   middle = left + run + gap + right
   line_between(before[..start], left, [])
-  prove before == before[..start] + left + []
   line_between([], right, rest[end..])
-  prove rest == [] + right + rest[end..]
   line_between(before[..start], middle, rest[end..])
-  prove before + run + gap + rest == before[..start] + middle + rest[end..]
+
+  // The run's line is made of the last line before it and the first line after it.
   prove texts == before.parts('\n')[..line] + [middle] + rest.parts('\n')[1..]
-  prove before.parts('\n')[line] == left and rest.parts('\n')[0] == right
 
   one_run(run)
-  runs_join(left, run)
   runs_join(left + run, gap + right)
   spaces_are_skipped(spaces, right)
-  prove middle == left + run + (gap + right)
 }
 
 spec fn last_line_start(text: [u8]) -> Int {
@@ -192,13 +162,8 @@ pub proof fn words_are_in_order(
   require 0 < line < later_line or (0 < line == later_line and column < later_column)
   claim offset + word.size < later_offset
 
-  parts_one([], '\n')
-  prove offset != later_offset and later_offset > 0
   if later_offset < offset {
     end = later_offset + later_word.size
-    prove end < offset
     run_between(file[..later_offset], later_word, 0, file[end..offset])
-    prove file[..offset]
-      == file[..later_offset] + later_word + repeated_byte(' ', 0) + file[end..offset]
   }
 }

@@ -26,8 +26,6 @@ pub proof fn neighbors_differ(
   }
 
   prove plan.rivals.has(side) and plan.rivals.has(back) and plan.shape.runs_toward(back)
-  prove plan.count > plan.rivals.count(rival => plan.shape.runs_toward(rival))
-  prove second.at.step(back) == first.at
   prove plan.choice(first.at) != plan.choice(second.at)
 }
 
