@@ -36,3 +36,7 @@
 - The same files always give the same result. Which picture a cell gets depends on its position in
   the level, and on the order of the tile set's lines.
 - A level that needs no change isn't rewritten.
+- If I save a level during a run, the run starts again from what I saved. Only a save in the instant
+  between its last look at the file and its own save is lost.
+- With fewer than five loose pictures, such as `n?`, repeats along an edge are avoided before those
+  across it.

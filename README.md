@@ -58,17 +58,47 @@ the right and Y downward. Rooms that touch are joined. A `!` after a code pins t
     w5! ..
 
 ## What's proved and what's tested
-Once the files have been read, these are proved for every tile set and level, when the fixer returns:
-- No cell changes its terrain, its decoration or whether it can be walked on.
+These are proved for every tile set and level, of a run that gets to its end. It isn't proved that
+a run can't panic or run out of memory, but a level is only saved once its whole repair is ready.
+
+**Reading**
+- A tile set that's accepted has a tile for each line, just as it's written, and no others. Each is
+  found under its own code.
+- A level is accepted exactly when it has a room, each room has a proper heading and rows of one
+  length, no rooms overlap and every code is known. Each cell then lies where the file puts it.
+
+**Fixing**
+- No cell changes its terrain, its decoration, its pin or whether it can be walked on.
 - Pinned tiles and tiles that already fit are kept.
 - Every tile that isn't pinned ends up fitting its neighbors, unless the tile set has no picture for
-  it. Exactly those cells are marked as not drawn, and they're kept.
+  it. Exactly those cells are marked as not drawn, with the shape that they need, and they're kept.
+- A new tile has the fewest `?` sides of those that fit.
 - Editing one cell changes the outcome only for that cell and the eight around it.
-- Fixing a fixed level changes nothing.
+- Where all cells of a kind are unpinned `sketch` tiles, two side by side that need the same shape
+  get different pictures, given three along an edge or five in the open.
 
-It's also proved that `--check` writes no file.
+**Writing**
+- The corrected text is a valid level, and reads back as exactly the tiles that the fixer chose. So
+  all of the above holds of the file.
+- Only the codes of replaced tiles change, and the spaces after them. If no tile is replaced, the
+  text is the same, and so it is after a second run.
+- There's one finding for each cell that's replaced or not drawn, in the file's order, with its line
+  number and its codes or its shape.
+- Nothing is saved but the corrected text of the level that was just read, so a level with a mistake
+  is left alone. `--check` writes no file.
 
-The rest is only tested: reading both files, placing rooms, writing the codes back, the printed
-list, preferring the closest picture, and variety. Generated levels are compared with a plain model,
-from text to text. Saving is tested under kills, power cuts, disk failures and two runs at once. A
-level of a million cells takes about a second and 300 MB.
+The proofs take the meaning of a file from src/layout.stet and the end of src/lines.stet, and that
+of a fitting tile from `suits` in src/grid.stet. They rely on Stet's `io.update` to do the saving.
+
+**Only tested**
+- That a valid tile set is accepted and a faulty one refused, and the wording of every mistake.
+- How a finding is worded and printed, with its room, row, column and the spelling of its shape.
+- That columns stay lined up, that pictures are used about equally, and variety beside finished
+  tiles.
+- The command line and the exit codes, and that level files are independent.
+- That the corrected text does get saved, and that a level that needs no change isn't rewritten.
+- Saving under kills, power cuts, disk failures, two runs at once and an editor's save meanwhile.
+
+Generated tile sets and levels are compared with a plain model, from text to text, with codes of
+several widths, mixed spacing and rooms in any arrangement. A level of a million cells takes about
+a second and 300 MB.
