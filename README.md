@@ -8,6 +8,7 @@ borders of rooms. It varies interchangeable pictures, and lists the shapes that 
 
 It exits with 0 if all is well, with 1 if a shape isn't drawn or `--check` found a tile to replace,
 and with 2 if a file can't be used. Such a file is left alone, and other levels are still corrected.
+It also exits with 2 if its report can't be written, though the levels are corrected as usual.
 
 To build it and try the example:
 

@@ -49,6 +49,7 @@ fn run(options: Options) -> u8 {
   })
 }
 
+// Returns the exit code for this level.
 fn run_level(tile_set: TileSet, file: cli.File, is_check: Bool) -> u8 {
   repair = if is_check {
     repairs.repair(tile_set, io.read_text(file.path()))
@@ -56,7 +57,13 @@ fn run_level(tile_set: TileSet, file: cli.File, is_check: Bool) -> u8 {
     repair_in_place(tile_set, file.path())
   }
 
-  print_findings(file.text(), repair, is_check)
+  // A lost print would leave the exit code at 1, as if the list were whole.
+  io.with_stdout(add => write_report(file.text(), repair, is_check, add)) catch e {
+    return complain("the report on {file.text()} was lost: {e.unquoted()}")
+  }
+
+  is_unfinished = repair.findings.any(finding => is_check or finding.event is :not_drawn(_))
+  if is_unfinished { needs_attention } else { all_well }
 }
 
 // If the designer saves the file meanwhile, `update` starts again from what they saved.
@@ -82,8 +89,7 @@ fn repair_in_place(tile_set: TileSet, path: Path) -> Repair {
   repair
 }
 
-// Returns the exit code for this level.
-fn print_findings(name: Str, repair: Repair, is_check: Bool) -> u8 {
+fn write_report(name: Str, repair: Repair, is_check: Bool, add: fn([u8]) fails io.Error) {
   for finding in repair.findings {
     news = match finding.event {
       :not_drawn(tile) => "not drawn: {tile}"
@@ -91,20 +97,17 @@ fn print_findings(name: Str, repair: Repair, is_check: Bool) -> u8 {
       :replaced(_, _) => continue
     }
 
-    print_line("{name}:{finding.line_number}: {finding.place}: {news}")
+    add(safe_line("{name}:{finding.line_number}: {finding.place}: {news}"))
   }
 
   not_drawn = repair.findings.count(finding => finding.event is :not_drawn(_))
   replaced = repair.findings.size - not_drawn
   action = if is_check { "to replace" } else { "replaced" }
-  print_line(
-    "{name}: {replaced.with_noun("tile", "tiles")} {action}, {not_drawn.with_commas()} not drawn"
-  )
-
-  if not_drawn > 0 or (is_check and replaced > 0) { needs_attention } else { all_well }
+  count = replaced.with_noun("tile", "tiles")
+  add(safe_line("{name}: {count} {action}, {not_drawn.with_commas()} not drawn"))
 }
 
-fn print_line(line: Str) { Console.print(printf.replace_control_chars(line)) }
+fn safe_line(line: Str) -> Text { "{printf.replace_control_chars(line)}\n" }
 
 // Returns the work's exit code, or says what's wrong with the file that it was reading.
 fn reporting_failure(file: cli.File, work: fn() -> u8 fails Mistake | io.Error) -> u8 {
@@ -114,6 +117,10 @@ fn reporting_failure(file: cli.File, work: fn() -> u8 fails Mistake | io.Error) 
       io.Error(error) => error.unquoted()
     }
 
-    io.report(unusable_file, "tilefix: {system.unquoted_line(message)}")
+    complain(message)
   }
+}
+
+fn complain(message: Str) -> u8 {
+  io.report(unusable_file, "tilefix: {system.unquoted_line(message)}")
 }
