@@ -48,6 +48,14 @@ test "a new tile differs from the designer's beside it, and from the next new on
   expect not has_repeat(fixed(rows.map(row => row[..]), "abc", "n")[1])
 }
 
+test "a pond that grows by a row gets as varied a shore as a fresh one" {
+  letters = each("ab", "abc")
+  (grass, sketch) = (".".repeat(60), "~".repeat(60))
+  old_shore = each("a".repeat(60), fixed([grass, grass, sketch], letters, "n")[2])
+  expect fixed([grass, sketch, old_shore], letters, "n")[1]
+    == fixed([grass, sketch], letters, "n")[1]
+}
+
 test "the designer's own repeats are kept" { expect fixed(["...", "aaa"], "abc", "n")[1] == "aaa" }
 
 test "a lone picture is used even beside itself" { expect fixed(["a~~"], "a", "middle") == ["aaa"] }
