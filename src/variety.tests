@@ -4,9 +4,13 @@ import ./repairs
 import ./tiles
 
 // Returns a tile set that has a picture of this shape for each letter.
-fn tile_set_of(letters: Str, shape: Str) -> tiles.TileSet {
+fn tile_text_of(letters: Str, shape: Str) -> Text {
   pictures = letters.char_list().map(letter => "{letter} water blocked {shape}\n").join("")
-  tiles.parse(". grass walkable any\n~ water blocked sketch\n{pictures}")
+  ". grass walkable any\n~ water blocked sketch\n{pictures}"
+}
+
+fn tile_set_of(letters: Str, shape: Str) -> tiles.TileSet {
+  tiles.parse(tile_text_of(letters, shape))
 }
 
 fn fixed(rows: [Str], letters: Str, shape: Str) -> List<Text> {
@@ -162,4 +166,44 @@ fn touches_finished(rows: [Text], x: Int, y: Int) -> Bool {
   [(0, -1), (1, 0), (0, 1), (-1, 0)].any(((dx, dy)) => {
     rows.get(y + dy) is some(row) and row.get(x + dx) is some(code) and code != '~'
   })
+}
+
+// A sketched cell and a neighbor of the same terrain. Each bit of `near` says whether one of the
+// nine cells in the middle is grass, and each of `far` does so for the three beyond the neighbor.
+data Patch { side: Side, near: Int, far: Int = 0 }
+
+fn is_set(bits: Int, index: Int) -> Bool { ((bits >> index) & 1) == 1 }
+
+fn Patch.is_grass(self, x: Int, y: Int) -> Bool {
+  if x.abs() <= 1 and y.abs() <= 1 { return is_set(@near, 4 + 3 * y + x) }
+  along = if @side.dx == 0 { x } else { y }
+  along.abs() <= 1 and is_set(@far, along + 1)
+}
+
+// Types this code for the neighbor, and returns what the cell and the neighbor become.
+fn Patch.fixed(self, tile_set: tiles.TileSet, code: Str) -> (Text, Text) {
+  var cells =
+    List.filled_by(5, y => List.filled_by(5, x => if @is_grass(x - 2, y - 2) { '.' } else { '~' }))
+
+  cells[2 + @side.dy][2 + @side.dx] = code.char_list()[0]
+  rows = cells.map(row => row.map(cell => "{cell}").join(""))
+  after = fixer.fix(tile_set, grid_of(tile_set, rows.map(row => row[..]))).grid
+  middle = Position { x: 2, y: 2 }
+  (after[middle].tile.code, after[middle.step(@side)].tile.code)
+}
+
+test "a neighbor's picture is avoided, unless it would be replaced whatever lay beyond it" {
+  shape = each("middle", "n", "e w", "ne", "s ne?", "n? e? w?", "w? nw? se?")
+  side = each(Side.n, :e, :s, :w)
+  tile_set = tiles.parse("{tile_text_of("abcde", shape)}x water blocked any\n")
+  for near in 0..512 {
+    patch = Patch { side, near }
+    if patch.is_grass(0, 0) or patch.is_grass(side.dx, side.dy) { continue }
+    (usual, _) = patch.fixed(tile_set, "~")
+    if usual == "x" { continue }
+
+    outcomes = List.filled_by(8, far => Patch { ..patch, far }.fixed(tile_set, usual))
+    can_stay = outcomes.any(((_, neighbor)) => neighbor == usual)
+    expect outcomes.all(((middle, _)) => (middle != usual) == can_stay)
+  }
 }
