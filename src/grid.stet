@@ -9,36 +9,62 @@ pub type Grid = Map<Position, Cell>
 
 pub fn Position.step(self, side: Side) -> Position { Position { x: @x + side.dx, y: @y + side.dy } }
 
-// All that a decision about a cell may look at. `around` has the tile on each Side, or none where
+// All that a decision about a cell may look at. `around` has the cell on each Side, or none where
 // the level ends.
-pub data Neighborhood { at: Position, cell: Cell, around: [Frozen<Tile>?; 8] }
+pub data Neighborhood { at: Position, cell: Cell, around: [Cell?; 8] }
 
 pub fn Neighborhood.of(grid: Grid, at: Position) -> Neighborhood {
   claim every tile: Tile { tile.fits(result.shape()) == suits(tile, grid, at) }
 
   around = [
-    tile_beside(grid, at, :n),
-    tile_beside(grid, at, :e),
-    tile_beside(grid, at, :s),
-    tile_beside(grid, at, :w),
-    tile_beside(grid, at, :ne),
-    tile_beside(grid, at, :se),
-    tile_beside(grid, at, :sw),
-    tile_beside(grid, at, :nw),
+    cell_beside(grid, at, :n),
+    cell_beside(grid, at, :e),
+    cell_beside(grid, at, :s),
+    cell_beside(grid, at, :w),
+    cell_beside(grid, at, :ne),
+    cell_beside(grid, at, :se),
+    cell_beside(grid, at, :sw),
+    cell_beside(grid, at, :nw),
   ]
 
   Neighborhood { at, cell: grid[at], around }
 }
 
-fn tile_beside(grid: Grid, at: Position, side: Side) -> Frozen<Tile>? {
-  grid.get(at.step(side))?.tile
-}
+fn cell_beside(grid: Grid, at: Position, side: Side) -> Cell? { grid.get(at.step(side)) }
 
 // Where the level ends, the cell's own terrain is taken to go on.
 pub fn Neighborhood.shape(self) -> Shape {
   Shape.among(
-    side => @around[Int(side)] is some(tile) and tile.kind.terrain != @cell.tile.kind.terrain
+    side => @around[Int(side)] is some(other) and other.tile.kind.terrain != @cell.tile.kind.terrain
   )
+}
+
+// Whether the neighbor to the north, east, south or west may keep its tile. Three of its own
+// neighbors can't be seen from here, so this tries all eight ways for them to be foreign or not.
+pub fn Neighborhood.may_keep(self, side: Side) -> Bool {
+  require side is :n | :e | :s | :w
+  claim never panics
+  claim terminates
+
+  neighbor = @around[Int(side)] else return false
+  if neighbor.is_pinned { return true }
+  for unseen in 0..8 {
+    shape = Shape.among(onward => {
+      (dx, dy) = (side.dx + onward.dx, side.dy + onward.dy)
+      if dx.abs() == 2 { return ((unseen >> (dy + 1)) & 1) == 1 }
+      if dy.abs() == 2 { return ((unseen >> (dx + 1)) & 1) == 1 }
+      @cell_at(dx, dy) is some(other) and other.tile.kind.terrain != neighbor.tile.kind.terrain
+    })
+
+    if neighbor.tile.fits(shape) { return true }
+  }
+
+  false
+}
+
+fn Neighborhood.cell_at(self, dx: Int, dy: Int) -> Cell? {
+  if dx == 0 and dy == 0 { return @cell }
+  @around[try Side.all.find_where(side => side.dx == dx and side.dy == dy)]
 }
 
 // For claims, this says what it means for a tile to fit at a position, straight from the grid.

@@ -39,13 +39,14 @@ pub spec fn pictures_needed(shape: Shape) -> Int {
   if shape.has(:n) or shape.has(:e) or shape.has(:s) or shape.has(:w) { 3 } else { 5 }
 }
 
-// True if the designer typed this picture above, below, left or right of the cell.
+// True if this picture is above, below, left or right of the cell, and may stay there.
 pub spec fn is_beside(place: Neighborhood, tile: Tile) -> Bool {
-  any side in 0..4 { place.around[side]?.code == tile.code }
+  any side in [Side.n, :e, :s, :w] { holds(place, side, tile) }
 }
 
+// A picture that's about to be replaced, such as a shore that the pond has outgrown, can't repeat.
 fn holds(place: Neighborhood, side: Side, tile: Tile) -> Bool {
-  place.around[Int(side)] is some(other) and other.code == tile.code
+  place.around[Int(side)] is some(other) and other.tile.code == tile.code and place.may_keep(side)
 }
 
 fn times_beside(place: Neighborhood, tile: Tile) -> Int {
