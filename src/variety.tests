@@ -31,6 +31,13 @@ test "three pictures never repeat along a straight edge, and are used about equa
   expect not has_repeat(bank)
 }
 
+test "three loose pictures never repeat at the ends of an edge either" {
+  (grass, water) = (".".repeat(700), ".~~~~~~".repeat(100))
+  height = each(1, 3)
+  rows = [grass[..]] + List.filled(height, water[..]) + [grass[..]]
+  expect not has_repeat(fixed(rows, "abc", "any")[1])
+}
+
 test "five pictures never repeat in open water" {
   row = "~".repeat(40)
   lake = fixed(List.filled(40, row[..]), "abcde", "middle")
