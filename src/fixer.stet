@@ -127,13 +127,14 @@ pub proof fn a_second_run_changes_nothing(tile_set: TileSet, grid: Grid, again: 
   }
 }
 
-// In a fresh sketch, two cells side by side that need the same shape get different pictures, given
-// three pictures along an edge or five in the open.
+// In a fresh sketch, two cells side by side that choose among the same pictures get different ones,
+// given three along an edge, right to its ends, or five in the open.
 pub proof fn a_fresh_sketch_never_repeats(tile_set: TileSet, grid: Grid, at: Position, side: Side) {
   require side is :e | :s and grid.has(at) and grid.has(at.step(side))
 
   spec kind = grid[at].tile.kind
   spec shape = Neighborhood.of(grid, at).shape()
+  spec next_shape = Neighborhood.of(grid, at.step(side)).shape()
 
   require every _, cell in grid {
     tile_set.has(cell.tile)
@@ -141,8 +142,8 @@ pub proof fn a_fresh_sketch_never_repeats(tile_set: TileSet, grid: Grid, at: Pos
   }
 
   require grid[at.step(side)].tile.kind == kind
-    and Neighborhood.of(grid, at.step(side)).shape() == shape
-  require best_fits(tile_set.of_kind(kind), shape).size >= variety.pictures_needed(shape)
+    and best_fits(tile_set.of_kind(kind), next_shape) == best_fits(tile_set.of_kind(kind), shape)
+  require variety.are_enough(best_fits(tile_set.of_kind(kind), shape).size, shape, next_shape, side)
 
   claim fix(tile_set, grid).grid[at].tile.code != fix(tile_set, grid).grid[at.step(side)].tile.code
 

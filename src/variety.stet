@@ -34,9 +34,13 @@ pub fn choose(choices: [Frozen<Tile>], place: Neighborhood) -> Frozen<Tile> {
   ]
 }
 
-// How many pictures it takes never to repeat: three along an edge, and five in the open.
-pub spec fn pictures_needed(shape: Shape) -> Int {
-  if shape.has(:n) or shape.has(:e) or shape.has(:s) or shape.has(:w) { 3 } else { 5 }
+// True if this many pictures are enough to keep a cell from repeating its neighbor on `side`: three
+// if an edge runs along both of them, and five in the open.
+pub spec fn are_enough(count: Int, first: Shape, second: Shape, side: Side) -> Bool {
+  flanks = if side is :n | :s { [Side.e, :w] } else { [Side.n, :s] }
+  (count >= 3 and any flank in flanks { first.has(flank) and second.has(flank) })
+    or (count >= 5
+      and every edge in [Side.n, :e, :s, :w] { not first.has(edge) and not second.has(edge) })
 }
 
 // True if this picture is above, below, left or right of the cell, and may stay there.

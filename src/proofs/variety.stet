@@ -7,26 +7,27 @@ pub proof fn neighbors_differ(
   second: Neighborhood,
   side: Side,
 ) {
-  require second.at == first.at.step(side)
-    and first.shape() == second.shape()
-    and first.shape().runs_toward(side)
-  require tiles.are_distinct(choices) and choices.size >= pictures_needed(first.shape())
+  spec back = if side == :e { Side.w } else { Side.n }
+
+  require side is :e | :s and second.at == first.at.step(side)
+  require not first.shape().has(side) and not second.shape().has(back)
+  require tiles.are_distinct(choices)
+    and are_enough(choices.size, first.shape(), second.shape(), side)
   require every tile in choices {
-    tile.fits(first.shape()) and not is_beside(first, tile) and not is_beside(second, tile)
+    tile.fits(first.shape())
+      and tile.fits(second.shape())
+      and not is_beside(first, tile)
+      and not is_beside(second, tile)
   }
 
   claim choose(choices, first).code != choose(choices, second).code
 
-  plan = Plan.of(choices, first.shape())
-  back = match side {
-    :n => Side.s
-    :s => Side.n
-    :e => Side.w
-    else => Side.e
-  }
-
-  prove plan.rivals.has(side) and plan.rivals.has(back) and plan.shape.runs_toward(back)
-  prove plan.choice(first.at) != plan.choice(second.at)
+  (plan, next_plan) = (Plan.of(choices, first.shape()), Plan.of(choices, second.shape()))
+  prove plan.shape.runs_toward(side) and next_plan.shape.runs_toward(back)
+  prove plan.rivals.has(side) and next_plan.rivals.has(back)
+  prove plan.count > plan.rivals.count(rival => plan.shape.runs_toward(rival))
+  prove next_plan.count > next_plan.rivals.count(rival => next_plan.shape.runs_toward(rival))
+  prove plan.choice(first.at) != next_plan.choice(second.at)
 }
 
 // Finds a picture that no neighbor along the edge rolled. There's one if they're fewer than
