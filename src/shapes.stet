@@ -12,6 +12,8 @@ pub table Side | dx: Int | dy: Int {
   nw           | -1      | -1
 }
 
+pub const edges = [Side.n, :e, :s, :w]
+
 // Returns the two edges that meet at a corner, or none if this side is itself an edge.
 pub table adjoining_edges(side: Side) -> (Side, Side)? {
   :ne  => (:n, :e)
@@ -40,11 +42,14 @@ pub fn Shape.among(is_foreign: fn(Side) -> Bool) -> Shape {
 
 pub fn Shape.has(self, side: Side) -> Bool { @borders[Int(side)] }
 
-// Whether a side lies along the shape's edges and not across one. In the open, all four do.
+// Whether one of the shape's edges leads on to this side, as both of a corner's do. In the open,
+// that's true of all four sides.
 pub fn Shape.runs_toward(self, side: Side) -> Bool {
-  match side {
-    :n | :s => not @has(:n) and not @has(:s)
-    :e | :w => not @has(:e) and not @has(:w)
+  has_horizontal = @has(:n) or @has(:s)
+  has_vertical = @has(:e) or @has(:w)
+  not @has(side) and match side {
+    :n | :s => has_vertical or not has_horizontal
+    :e | :w => has_horizontal or not has_vertical
     :ne | :se | :sw | :nw => false
   }
 }

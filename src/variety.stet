@@ -6,7 +6,7 @@ part proofs/variety
 
 import random
 import ./grid { Neighborhood, Position }
-import ./shapes { Shape, Side }
+import ./shapes { Shape, Side, edges }
 import ./tiles { Tile }
 
 pub fn choose(choices: [Frozen<Tile>], place: Neighborhood) -> Frozen<Tile> {
@@ -39,13 +39,12 @@ pub fn choose(choices: [Frozen<Tile>], place: Neighborhood) -> Frozen<Tile> {
 pub spec fn are_enough(count: Int, first: Shape, second: Shape, side: Side) -> Bool {
   flanks = if side is :n | :s { [Side.e, :w] } else { [Side.n, :s] }
   (count >= 3 and any flank in flanks { first.has(flank) and second.has(flank) })
-    or (count >= 5
-      and every edge in [Side.n, :e, :s, :w] { not first.has(edge) and not second.has(edge) })
+    or (count >= 5 and every edge in edges { not first.has(edge) and not second.has(edge) })
 }
 
 // True if this picture is above, below, left or right of the cell, and may stay there.
 pub spec fn is_beside(place: Neighborhood, tile: Tile) -> Bool {
-  any side in [Side.n, :e, :s, :w] { holds(place, side, tile) }
+  any side in edges { holds(place, side, tile) }
 }
 
 // A picture that's about to be replaced, such as a shore that the pond has outgrown, can't repeat.
@@ -56,26 +55,14 @@ fn holds(place: Neighborhood, side: Side, tile: Tile) -> Bool {
 fn times_beside(place: Neighborhood, tile: Tile) -> Int {
   claim result >= 0 and (result > 0) == is_beside(place, tile)
 
-  [Side.n, :e, :s, :w].count(side => holds(place, side, tile))
+  edges.count(side => holds(place, side, tile))
 }
 
-// A north shore can repeat to its east and west, but not above or below itself.
-fn sides_that_can_repeat(choices: [Frozen<Tile>]) -> List<Side> {
-  claim result == [] or result == [:n, :s] or result == [:e, :w] or result == [:n, :s, :e, :w]
-  claim every shape: Shape {
-    if choices.size > 0 and choices[0].fits(shape) {
-      every side: Side { not shape.runs_toward(side) or result.has(side) }
-    }
-  }
-
-  var sides = List<Side>()
-  for axis in [[Side.n, :s], [Side.e, :w]] {
-    if choices.any(tile => axis.all(side => tile.fit?.border(side) != :drawn)) {
-      sides.extend(axis)
-    }
-  }
-
-  sides
+// A north shore can repeat to its east and west, but not above or below itself. No picture can
+// repeat in another terrain.
+fn can_repeat(choices: [Frozen<Tile>], shape: Shape, side: Side) -> Bool {
+  axis = if side is :n | :s { [Side.n, :s] } else { [Side.e, :w] }
+  not shape.has(side) and choices.any(tile => axis.all(end => tile.fit?.border(end) != :drawn))
 }
 
 // `count` is the number of pictures, and `rivals` are the sides on which they could repeat. A loose
@@ -83,7 +70,8 @@ fn sides_that_can_repeat(choices: [Frozen<Tile>]) -> List<Side> {
 data Plan { count: Int, rivals: List<Side>, shape: Shape }
 
 fn Plan.of(choices: [Frozen<Tile>], shape: Shape) -> Plan {
-  Plan { count: choices.size, rivals: sides_that_can_repeat(choices), shape }
+  rivals = edges.filter(side => can_repeat(choices, shape, side))
+  Plan { count: choices.size, rivals, shape }
 }
 
 // Think of a chessboard. The light squares roll a die, and each dark square takes the picture that
