@@ -67,6 +67,12 @@ test "a pond that grows by a row gets as varied a shore as a fresh one" {
     == fixed([grass, sketch], letters, "n")[1]
 }
 
+test "a loose picture is repeated across its edge sooner than along it" {
+  (grass, behind) = (".".repeat(300), "b".repeat(300))
+  expect fixed([grass, "a~.".repeat(100), behind], "ab", "any")[1] == "ab.".repeat(100)
+  expect not has_repeat(fixed([grass, "~".repeat(300), behind], "abc", "n?")[1])
+}
+
 test "the designer's own repeats are kept" { expect fixed(["...", "aaa"], "abc", "n")[1] == "aaa" }
 
 test "a lone picture is used even beside itself" { expect fixed(["a~~"], "a", "middle") == ["aaa"] }
