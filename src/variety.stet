@@ -13,8 +13,8 @@ pub fn choose(choices: [Frozen<Tile>], place: Neighborhood) -> Frozen<Tile> {
   require not choices.is_empty()
   claim choices.has(result)
 
-  // A picture that's already next door is only taken if all of them are.
-  claim not is_beside(place, result) or every tile in choices { is_beside(place, tile) }
+  // A picture that's next door along the edge, or anywhere in the open, is only taken if all are.
+  claim not is_along(place, result) or every tile in choices { is_along(place, tile) }
   claim if every tile in choices { not is_beside(place, tile) } {
     result == choices[Plan.of(choices, place.shape()).choice(place.at)]
   }
@@ -45,6 +45,10 @@ pub spec fn are_enough(count: Int, first: Shape, second: Shape, side: Side) -> B
 // True if this picture is above, below, left or right of the cell, and may stay there.
 pub spec fn is_beside(place: Neighborhood, tile: Tile) -> Bool {
   any side in edges { holds(place, side, tile) }
+}
+
+spec fn is_along(place: Neighborhood, tile: Tile) -> Bool {
+  any side in edges { place.shape().runs_toward(side) and holds(place, side, tile) }
 }
 
 // A picture that's about to be replaced, such as a shore that the pond has outgrown, can't repeat.

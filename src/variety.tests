@@ -175,6 +175,19 @@ test "in the open, new tiles repeat only each other, and only if both touch a fi
   }
 }
 
+test "a new edge of three or four loose pictures never repeats, whatever lies behind it" (
+  site: Site,
+  behind: [Place; size],
+) {
+  for letters in ["abc", "abcd"] {
+    codes = "{letters}~.{letters}"
+    row = behind.map(index => codes[index..index + 1]).join("")
+    rows = [".".repeat(size), "~".repeat(size)] + List.filled(size - 2, row)
+    expect not has_repeat(site.fixed(rows, letters, "any")[1])
+    expect not has_repeat(transposed(site.fixed(transposed(rows), letters, "any"))[1])
+  }
+}
+
 fn touches_finished(rows: [Text], x: Int, y: Int) -> Bool {
   [(0, -1), (1, 0), (0, 1), (-1, 0)].any(((dx, dy)) => {
     rows.get(y + dy) is some(row) and row.get(x + dx) is some(code) and code != '~'
