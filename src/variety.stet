@@ -21,17 +21,36 @@ pub fn choose(choices: [Frozen<Tile>], place: Neighborhood) -> Frozen<Tile> {
 
   plan = Plan.of(choices, place.shape())
   planned = plan.choice(place.at)
-  if times_beside(place, choices[planned]) == 0 { return choices[planned] }
+  (times_along, times) = times_beside(place, choices[planned])
+  if times == 0 { return choices[planned] }
 
   // The designer has put that picture next door, so take one that isn't there or planned there.
-  // A neighbor that already holds one of the pictures is likely to keep it, whatever the plan says.
-  unsettled = plan.rivals.filter(side => not choices.any(tile => holds(place, side, tile)))
-  planned_beside = unsettled.map(side => plan.choice(place.at.step(side)))
+  planned_beside = plan.rivals
+    .filter(side => is_unsettled(choices, place, side))
+    .map(side => (plan.choice(place.at.step(side)), plan.shape.runs_toward(side)))
+
+  // Two new neighbors that both leave the plan may well meet, if they have few pictures. So for a
+  // repeat across their edge, only the dark square does.
+  has_new_along = planned_beside.any(((_, is_in_line)) => is_in_line)
+  if times_along == 0 and choices.size < 5 and is_light(place.at) and has_new_along {
+    return choices[planned]
+  }
+
   choices[
     cheapest(choices.size, planned, index => {
-      (times_beside(place, choices[index]), planned_beside.count(other => other == index))
+      (held, new) = (times_beside(place, choices[index]), repeats(planned_beside, index))
+      (held.0, new.0, held.1, new.1)
     })
   ]
+}
+
+// Whether the neighbor may be about to get one of these pictures. One that already holds one of
+// them is likely to keep it, whatever the plan says.
+fn is_unsettled(choices: [Frozen<Tile>], place: Neighborhood, side: Side) -> Bool {
+  place.around[Int(side)] is some(other)
+    and other.tile.kind == place.cell.tile.kind
+    and not other.is_pinned
+    and not choices.any(tile => holds(place, side, tile))
 }
 
 // True if this many pictures are enough to keep a cell from repeating its neighbor on `side`: three
@@ -56,10 +75,13 @@ fn holds(place: Neighborhood, side: Side, tile: Tile) -> Bool {
   place.around[Int(side)] is some(other) and other.tile.code == tile.code and place.may_keep(side)
 }
 
-fn times_beside(place: Neighborhood, tile: Tile) -> Int {
-  claim result >= 0 and (result > 0) == is_beside(place, tile)
+// Counts the neighbors that hold this picture: those along the edge, and all of them.
+fn times_beside(place: Neighborhood, tile: Tile) -> (Int, Int) {
+  claim 0 <= result.0 <= result.1
+  claim (result.0 > 0) == is_along(place, tile) and (result.1 > 0) == is_beside(place, tile)
 
-  edges.count(side => holds(place, side, tile))
+  sides = edges.filter(side => holds(place, side, tile))
+  (sides.count(side => place.shape().runs_toward(side)), sides.size)
 }
 
 // A north shore can repeat to its east and west, but not above or below itself. No picture can
@@ -83,14 +105,14 @@ fn Plan.of(choices: [Frozen<Tile>], shape: Shape) -> Plan {
 // With fewer, it matters most that there's none along the cell's edge.
 fn Plan.choice(self, at: Position) -> Int {
   claim 0 <= result < @count
-  claim (at.x + at.y) % 2 != 0 or result == @roll(at)
-  claim if (at.x + at.y) % 2 != 0 and @count > @rivals.count(side => @shape.runs_toward(side)) {
+  claim not is_light(at) or result == @roll(at)
+  claim if not is_light(at) and @count > @rivals.count(side => @shape.runs_toward(side)) {
     every side in @rivals {
       not @shape.runs_toward(side) or result != @roll(at.step(side))
     }
   }
 
-  if (at.x + at.y) % 2 == 0 { return @roll(at) }
+  if is_light(at) { return @roll(at) }
   rolls = @rivals.map(side => (@roll(at.step(side)), @shape.runs_toward(side)))
   best = cheapest(@count, @roll(at), index => repeats(rolls, index))
 
@@ -107,7 +129,9 @@ fn Plan.choice(self, at: Position) -> Int {
   best
 }
 
-// Counts the rivals that rolled this picture: those along the edge, and all of them.
+fn is_light(at: Position) -> Bool { (at.x + at.y) % 2 == 0 }
+
+// Counts the rivals that have this picture: those along the edge, and all of them.
 fn repeats(rolls: [(Int, Bool)], index: Int) -> (Int, Int) {
   (
     rolls.count(((roll, is_along)) => is_along and roll == index),

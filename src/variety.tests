@@ -69,7 +69,7 @@ test "a pond that grows by a row gets as varied a shore as a fresh one" {
 
 test "a loose picture is repeated across its edge sooner than along it" {
   (grass, behind) = (".".repeat(300), "b".repeat(300))
-  expect fixed([grass, "a~.".repeat(100), behind], "ab", "any")[1] == "ab.".repeat(100)
+  expect fixed([grass, " a~".repeat(100), behind], "ab", "any")[1] == " ab".repeat(100)
   expect not has_repeat(fixed([grass, "~".repeat(300), behind], "abc", "n?")[1])
 }
 
