@@ -59,6 +59,10 @@ test "a new tile differs from the designer's beside it, and from the next new on
   expect not has_repeat(fixed(rows.map(row => row[..]), "abc", "n")[1])
 }
 
+test "two new tiles between finished ones differ, given a fourth picture" {
+  expect not has_repeat(fixed([".".repeat(300), "a~~b~~".repeat(50)], "abcd", "n")[1])
+}
+
 test "a pond that grows by a row gets as varied a shore as a fresh one" {
   letters = each("ab", "abc")
   (grass, sketch) = (".".repeat(60), "~".repeat(60))
