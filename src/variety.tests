@@ -179,6 +179,33 @@ test "in the open, new tiles repeat only each other, and only if both touch a fi
   }
 }
 
+// With three pictures, 'a ~ ~ b' can't always be filled by cells that each see just one end.
+test "along an edge, a new tile repeats only in a gap of two cells, with just three pictures" (
+  site: Site,
+  finished: [Finished?; size],
+) {
+  for letters in ["abc", "abcd", "abcde"] {
+    typed = finished
+      .map(code => if code is some(letter) and letters.contains(letter.name) {
+        letter.name
+      } else {
+        "~"
+      })
+      .join("")
+    rows = [".".repeat(size), typed] + List.filled(size - 2, "~".repeat(size))
+    for shore in [
+      site.fixed(rows, letters, "n")[1],
+      transposed(site.fixed(transposed(rows), letters, "w"))[1],
+    ] {
+      for x in 1..size {
+        if shore[x - 1] != shore[x] or not typed[x - 1..=x].contains("~") { continue }
+        expect letters.size == 3 and 2 <= x < size - 1
+        expect typed[x - 1..=x] == "~~" and typed[x - 2] != '~' and typed[x + 1] != '~'
+      }
+    }
+  }
+}
+
 test "a new edge of three or four loose pictures never repeats, whatever lies behind it" (
   site: Site,
   behind: [Place; size],
