@@ -59,6 +59,7 @@ test "a mistake is refused with its line" {
     ("room a at 0 -2147483649\n.\n", 1, "but found '-2147483649'"),
     ("room a at 0 0\n.\nroom b at 1 1\n", 3, "room 'b' has no rows"),
     ("room a at 0 0\nroom b at 1 1\n.\n", 1, "room 'a' has no rows"),
+    ("room a at 0 0\nroom b at 1 1\n?\n", 1, "room 'a' has no rows"),
     ("room a at 0 0\n. .\n.\n", 3, "this row has 1 tile, but the first of room 'a' has 2"),
     ("room a at 0 0\n.\n. .\n", 3, "this row has 2 tiles"),
     ("room a at 0 0\n. w2\n", 2, "'w2' isn't in the tile set"),
