@@ -71,6 +71,30 @@ test "a mistake is refused with its line" {
     and message.contains(complaint)
 }
 
+table Sample | text: Str {
+  near       | "room a at 0 0"
+  far        | "room b at 9 9"
+  unplaced   | "room c"
+  narrow     | "."
+  wide       | ". ~"
+  unknown    | "?"
+  comment    | "// room"
+}
+
+test "no mistake comes before the one that's reported" (samples: List<Sample>) {
+  rows = ["room first at 5 5", "."] + samples.map(sample => sample.text)
+  _ = level_of(rows.join("\n")) catch mistake {
+    // A row with a mistake in it is still a row, so its room isn't empty.
+    var above = copy rows[..mistake.line_number - 1]
+    if not rows[above.size].starts_with("room") {
+      while above.last() is some(last) and last.starts_with("//") { _ = above.pop() }
+      if above.last() is some(last) and last.starts_with("room") { _ = above.pop() }
+    }
+
+    expect level_of(above.join("\n")).rooms.size > 0
+  }
+}
+
 test "comments, pins, tabs and line endings are written back as they were" {
   expect swapped("\u{feff}room ~ at 0 0\r\n\t~\t.! // ~ \r\n\r\n . ~", "~", "é")
     == "\u{feff}room ~ at 0 0\r\n\té\t.! // ~ \r\n\r\n . é"
