@@ -42,11 +42,11 @@ pub fn parse(tile_set: TileSet, file: Str) -> Level {
     invariant is_in_order(file, _rest.done)
     invariant spells_cells(file, _rest.done, tile_set, level.grid)
     invariant level.is_ready_for(_rest.done)
-    invariant has_empty_room(file, _rest.done)
-      == any index in 0..level.rooms.size - 1 { level.rooms[index].height == 0 }
+    invariant not has_empty_room(file, _rest.done)
 
     if line.words.is_empty() { continue }
     if line.words[0].text == room_keyword {
+      level.check_last_room()
       level.rooms.push(parse_room(line))
     } else {
       level.add_row(tile_set, line)
@@ -57,11 +57,15 @@ pub fn parse(tile_set: TileSet, file: Str) -> Level {
     fail Mistake { line_number: 1, message: "the level has no rooms" }
   }
 
-  if level.rooms.first_where(room => room.height == 0) is some(empty) {
-    fail Mistake { line_number: empty.line_number, message: "room '{empty.name}' has no rows" }
-  }
-
+  level.check_last_room()
   level
+}
+
+// Fails if the room that's being read has no rows.
+fn Level.check_last_room(self) {
+  if @rooms.last() is some(room) and room.height == 0 {
+    fail Mistake { line_number: room.line_number, message: "room '{room.name}' has no rows" }
+  }
 }
 
 // True if the spots are those of the cells on the first `count` lines, in the order of the file.
