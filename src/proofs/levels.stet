@@ -62,9 +62,6 @@ pub proof fn rewritten_reads_back(tile_set: TileSet, level: Level, fixed: Grid, 
   }
 
   layout.cells_stay_in_place(file, text)
-  prove every spot in level.spots {
-    word_for(text, spot.line_number - 1, spot.at) == spelling(fixed[spot.at])
-  }
 
   prove every line in 0..line_count(file) {
     every at: Position {
