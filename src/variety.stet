@@ -39,7 +39,7 @@ pub fn choose(choices: [Frozen<Tile>], place: Neighborhood) -> Frozen<Tile> {
   // For the same reason, light and dark squares break a tie from opposite ends.
   direction = if is_light(place.at) { 1 } else { -1 }
   choices[
-    cheapest(choices.size, planned, index => {
+    cheapest(choices.size, 0, index => {
       (held, new) = (times_beside(place, choices[index]), repeats(planned_beside, index))
       (held.0, new.0, held.1, new.1, direction * index)
     })
