@@ -11,6 +11,13 @@
   same picture beside grass and beside a wall.
 - **What is a decoration?** We take it to be part of a picture, such as a lily on water, named in
   the tile set. If the right shape isn't drawn with that decoration, the tile stays and is listed.
+- **Are the repeats that are left acceptable?** Ruling them out would let an edit reach past the
+  next cell, so we allow them. With three shore pictures, `a ~ ~ b` can become `a c c b`. Neighbors
+  can also repeat if their pictures only partly overlap, as with some `n se?` and some `n sw?`.
+- **Should a read-only or hard-linked level be refused?** We replace it with a new file that has the
+  same permissions. Its other hard links keep the old text.
+- **Does anyone use `//` as a tile code?** We take it for a comment. A row that begins with it is
+  skipped without a warning, and the rows below are corrected as if they lay one higher.
 
 ## Rules that must always hold
 1. No cell changes its terrain, or whether it can be walked on.
@@ -38,5 +45,6 @@
 - A level that needs no change isn't rewritten.
 - If I save a level during a run, the run starts again from what I saved. Only a save in the instant
   between its last look at the file and its own save is lost.
-- With fewer than five loose pictures, such as `n?`, repeats along an edge are avoided before those
-  across it.
+- With loose pictures, such as `n?`, repeats along an edge are avoided before those across it.
+- A new tile doesn't avoid a neighbor's picture that plainly no longer fits, unless that's pinned.
+- A run that's interrupted may leave a hidden file beside the level, which the next run removes.

@@ -42,9 +42,12 @@ line for each tile, with its code, terrain, ground, shape and perhaps a decorati
 
 A tile is only replaced by one with the same terrain, ground and decoration. Of those that fit, the
 ones with the fewest `?` sides are interchangeable. A tile that fits is never varied, so fill an
-area with a `sketch` tile to get a mix. In a fresh sketch, three pictures never repeat side by side
-along a straight edge, and five never do in the open. Beside finished tiles, repeats are avoided
-where that's possible without looking further than the next cell.
+area with a `sketch` tile to get a mix.
+
+In a fresh sketch, three pictures never repeat side by side along a straight edge, and five never do
+in the open, as long as both cells choose among the same pictures. A new tile also avoids the
+pictures of the finished tiles beside it. There, two new tiles can still repeat each other, since
+neither can see beyond the other. Along an edge, four pictures without a `?` fill any gap.
 
 ## Levels
 A level file has all of the level's rooms. `at X Y` places a room's top left cell, with X growing to
@@ -75,8 +78,8 @@ a run can't panic or run out of memory, but a level is only saved once its whole
   it. Exactly those cells are marked as not drawn, with the shape that they need, and they're kept.
 - A new tile has the fewest `?` sides of those that fit.
 - Editing one cell changes the outcome only for that cell and the eight around it.
-- Where all cells of a kind are unpinned `sketch` tiles, two side by side that need the same shape
-  get different pictures, given three along an edge or five in the open.
+- Where all cells of a kind are unpinned `sketch` tiles, two side by side that choose among the same
+  pictures get different ones, given three along an edge, right to its ends, or five in the open.
 
 **Writing**
 - The corrected text is a valid level, and reads back as exactly the tiles that the fixer chose. So
@@ -92,11 +95,12 @@ The proofs take the meaning of a file from src/layout.stet and the end of src/li
 of a fitting tile from `suits` in src/grid.stet. They rely on Stet's `io.update` to do the saving.
 
 **Only tested**
-- That a valid tile set is accepted and a faulty one refused, and the wording of every mistake.
+- That a valid tile set is accepted and a faulty one refused, and every mistake's wording and line.
 - How a finding is worded and printed, with its room, row, column and the spelling of its shape.
 - That columns stay lined up, that pictures are used about equally, and variety beside finished
   tiles.
-- The command line and the exit codes, and that level files are independent.
+- The command line, the exit codes, a report that can't be written, and that level files are
+  independent.
 - That the corrected text does get saved, and that a level that needs no change isn't rewritten.
 - Saving under kills, power cuts, disk failures, two runs at once and an editor's save meanwhile.
 
