@@ -45,6 +45,7 @@
 - A level that needs no change isn't rewritten.
 - If I save a level during a run, the run starts again from what I saved. Only a save in the instant
   between its last look at the file and its own save is lost.
-- With loose pictures, such as `n?`, repeats along an edge are avoided before those across it.
+- With fewer than five loose pictures, such as `n?`, repeats along an edge are avoided before those
+  across it.
 - A new tile doesn't avoid a neighbor's picture that plainly no longer fits, unless that's pinned.
 - A run that's interrupted may leave a hidden file beside the level, which the next run removes.
