@@ -1,23 +1,8 @@
 # Notes
 
 ## Open questions about the spec
-- **File formats.** SPEC.md gives none, so both are plain text of our own, described in README.md.
-  If the workshop's game already has formats, the two readers have to be adapted to them.
-- **Where do joined rooms live?** We keep all of a level's rooms in one file, each with its place
-  on the level's grid. A room then can't be fixed without its neighbors, or saved without them.
-- **What lies beyond the last room?** We take it that the terrain goes on, so a path that runs off
-  the map gets no edge there.
-- **Does it matter which other terrain a tile borders?** We take it that it doesn't: a shore is the
-  same picture beside grass and beside a wall.
-- **What is a decoration?** We take it to be part of a picture, such as a lily on water, named in
-  the tile set. If the right shape isn't drawn with that decoration, the tile stays and is listed.
-- **Are the repeats that are left acceptable?** Ruling them out would let an edit reach past the
-  next cell, so we allow them. With three shore pictures, `a ~ ~ b` can become `a c c b`. Neighbors
-  can also repeat if their pictures only partly overlap, as with some `n se?` and some `n sw?`.
-- **Should a read-only or hard-linked level be refused?** We replace it with a new file that has the
-  same permissions. Its other hard links keep the old text.
-- **Does anyone use `//` as a tile code?** We take it for a comment. A row that begins with it is
-  skipped without a warning, and the rows below are corrected as if they lay one higher.
+- **Can a side name a terrain that ends in `?`?** We take `n:what?` for a name and a `?`, and refuse
+  it. Such a terrain can still be joined, and a `?` or a colon elsewhere in a name is part of it.
 
 ## Rules that must always hold
 1. No cell changes its terrain, or whether it can be walked on.
@@ -28,24 +13,65 @@
    else is listed because nobody has drawn its shape. A second run changes nothing.
 6. My level file is never damaged: only tile codes and the spaces after them change, it's saved
    whole or not at all, and a file with a mistake in it is left alone.
+7. An edge that names a terrain is never put against another, and is only left there if it's pinned
+   or listed.
+8. A tile set with no joins or names gives exactly the results that it gave before there were any.
 
 ## Other rules that a user would notice
+**Tile sets**
+- Both kinds of file are plain text in formats of our own, which README.md describes.
+- A word that begins with `//` is a comment, and never a code. A row that begins with one is skipped
+  without a warning, and the rows below are corrected as if they lay one higher.
+- A code is any other word but `room`, without a `!` or a control character.
+- A decoration is part of a picture, such as a lily on water, and is named in the tile set.
+- A shape can't name a corner at the end of one of its edges, since the edge covers it.
+- After `path joins bridge`, anywhere in the file, a path cell takes bridge cells for its own
+  terrain, for edges and inner corners alike. A join goes one way, doesn't chain and may be repeated.
+- A side such as `n:sand` or `ne:sand` fits only where that edge or corner is, and the cell in
+  exactly that direction is sand.
+- Once any water tile names sand, no water tile's plain side fits against sand, whatever its ground
+  or decoration. A `?` side and `any` fit whatever lies there.
+- A tile set is refused if a side has both a name and a `?`, or a colon with no name, if a terrain
+  joins itself, or if a side names its tile's own terrain.
+- It's also refused if a join or a side names a terrain that no tile has, or if a side names one
+  that its tile's terrain joins, which is reported on the tile's line. The earliest of these is
+  reported only if there's no other mistake.
+
+**Levels**
+- All of a level's rooms are in one file. Rooms in different files are never joined.
+- Beyond the last room the terrain goes on, so a path that runs off the map gets no edge there.
 - A level is refused if it has no rooms, or has an empty room, rooms that overlap, rows of unequal
   length or an unknown code. Only the first mistake in a file is reported.
 - A room's X and Y are from -2147483648 to 2147483647. Rooms may share a name, as the parts of an
   L-shaped one might.
-- Level files are independent. Rooms in different files are never joined.
-- A code is any word but `room`, without a `!` or a control character.
-- A shape can't name a corner at the end of one of its edges, since the edge covers it.
+
+**Shapes that aren't drawn**
+- If no picture of a cell's terrain, ground and decoration fits, it's listed on every run, with the
+  names that it needs. Adding that line, with a code, makes a picture that fits.
+- It also gets a stand-in: a picture of that terrain, ground and decoration that names no terrain,
+  and would fit if plain sides fitted against everything. A tile that's already one stays, and so
+  does any tile if there's none. Otherwise it's chosen by fewest `?` sides and with variety.
+- A cell that gets a new stand-in counts as both replaced and not drawn, and `--check` prints its
+  lines in that order.
 - A pinned tile is never listed, even if it's a sketch or its shape isn't drawn.
-- When a new code has another width, the spaces after it shrink or grow to keep the columns lined
-  up, but one always stays. Tabs are left as they are.
+
+**Variety**
 - The same files always give the same result. Which picture a cell gets depends on its position in
   the level, and on the order of the tile set's lines.
-- A level that needs no change isn't rewritten.
-- If I save a level during a run, the run starts again from what I saved. Only a save in the instant
-  between its last look at the file and its own save is lost.
+- Some repeats are allowed, since ruling them out would let an edit reach past the next cell. With
+  three shore pictures, `a ~ ~ b` can become `a c c b`. Neighbors can also repeat if their pictures
+  only partly overlap, as with some `n se?` and some `n sw?`.
 - With fewer than five loose pictures, such as `n?`, repeats along an edge are avoided before those
   across it.
-- A new tile doesn't avoid a neighbor's picture that plainly no longer fits, unless that's pinned.
+- A new tile doesn't avoid a neighbor's picture that plainly no longer fits, unless that's pinned or
+  may stay as a stand-in.
+
+**Saving**
+- When a new code has another width, the spaces after it shrink or grow to keep the columns lined
+  up, but one always stays. Tabs are left as they are.
+- A level that needs no change isn't rewritten. One that does is replaced by a new file with the same
+  permissions, and its other hard links keep the old text.
+- A read-only level that needs changes is refused for an ordinary user. Only root replaces it.
+- If I save a level during a run, the run starts again from what I saved. Only a save in the instant
+  between its last look at the file and its own save is lost.
 - A run that's interrupted may leave a hidden file beside the level, which the next run removes.
