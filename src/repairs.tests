@@ -1,4 +1,6 @@
 // Checks whole level files against a plain model.
+import crc
+import random
 import ./tiles
 import ./worlds { Column, Room, Row, Typed, World, line_for }
 
@@ -80,4 +82,34 @@ test "whatever its neighbors, a cell is fixed once the line that was listed for 
       expect repair(tiles.parse("{tile_text}N {line}"), level).text == level.replace(" ~ ", " N ")
     }
   }
+}
+
+// The model allows any of the best pictures, so this pins the very ones that are chosen. The
+// checksum comes from the program as it was before it had joins or names.
+test "a tile set with no joins or names gives the results that it always gave" {
+  shapes = ["middle", "n", "w", "n w", "ne", "n?", "n se? sw?", "n? e? w?", "s e? nw?", "any"]
+  var rng = random.new(11), checksum: u32 = 0
+  for _ in 0..100 {
+    var tile_text = ". grass walkable any\n, sand walkable any\n~ water blocked sketch\n"
+    var codes = List<Text>()
+    for _ in 0..4 {
+      shape = shapes[rng.below(shapes.size)]
+      for _ in 0..rng.between(1, 5) {
+        tile_text.add("w{codes.size} water blocked {shape}\n")
+        codes.push("w{codes.size}")
+      }
+    }
+
+    var level = "room a at -3 -3\n"
+    for cell in 1..=100 {
+      code = codes[rng.below(codes.size)]
+      level.add([".", ",", "~", "~", "~", "~", code, code, code, "{code}!"][rng.below(10)])
+      level.add(if cell % 10 == 0 { "\n" } else { " " })
+    }
+
+    Repair { text, findings } = repair(tiles.parse(tile_text), level)
+    checksum = crc.crc32(checksum, "{text}{findings}")
+  }
+
+  expect checksum == 838438331
 }
