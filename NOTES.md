@@ -3,6 +3,8 @@
 ## Open questions about the spec
 - **Can a side name a terrain that ends in `?`?** We take `n:what?` for a name and a `?`, and refuse
   it. Such a terrain can still be joined, and a `?` or a colon elsewhere in a name is part of it.
+- **Should a read-only level that needs no change pass?** On the tests' simulated disk, an ordinary
+  user is refused for that one too, unless they use `--check`. We've left that as it was.
 
 ## Rules that must always hold
 1. No cell changes its terrain, or whether it can be walked on.

@@ -1,7 +1,9 @@
 // These tests run the real main on a simulated machine.
+import file_details
 import sim
 import server/scenarios {
-  CommandResult, check_all_or_nothing, check_concurrent, read_file, run_command, write_file,
+  CommandResult, check_all_or_nothing, check_concurrent, main_host, read_file, run_command,
+  write_file,
 }
 
 const tile_text = """
@@ -121,6 +123,20 @@ test "a level that can't be used is left alone, and the others are corrected" wi
 
     expect read_file("typo") == typo and read_file("gone") is none
     expect read_file("river") == corrected
+  })
+}
+
+test "a read-only level that needs changes is refused, unless the user is root" with scenarios {
+  with_tool(() => {
+    main_host().edit_disk(disk => {
+      with Fs, Disk, FileInfo, FileControl = edit disk { file_details.chmod("river", 0o444) }
+    })
+
+    expect run_command("tiles river")
+      == CommandResult { exit_code: 2, stderr: "tilefix: river: access is denied\n" }
+    expect read_file("river") == sketched
+    main_host().edit_disk(disk => { disk.ignores_modes = true })
+    expect run_command("tiles river").exit_code == 0 and read_file("river") == corrected
   })
 }
 
