@@ -49,6 +49,14 @@ in the open, as long as both cells choose among the same pictures. A new tile al
 pictures of the finished tiles beside it. There, two new tiles can still repeat each other, since
 neither can see beyond the other. Along an edge, four pictures without a `?` fill any gap.
 
+### Joins
+A line of three words, anywhere in the tile set, lets one terrain run on into another:
+
+    path joins bridge
+
+A path cell then takes bridge cells for its own terrain, for edges and inner corners alike. The
+bridge still has an edge toward the path, unless it joins that too. Joins don't chain.
+
 ## Levels
 A level file has all of the level's rooms. `at X Y` places a room's top left cell, with X growing to
 the right and Y downward. Rooms that touch are joined. A `!` after a code pins that tile.

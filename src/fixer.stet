@@ -18,7 +18,7 @@ pub fn fix(tile_set: TileSet, grid: Grid) -> Outcome {
 
   // Pinned tiles and tiles that already fit are kept.
   claim every at, cell in grid {
-    if cell.is_pinned or suits(cell.tile, grid, at) { result.grid[at] == cell }
+    if cell.is_pinned or suits(tile_set, cell.tile, grid, at) { result.grid[at] == cell }
   }
 
   // So are tiles for which no picture of their kind would do better.
@@ -28,7 +28,7 @@ pub fn fix(tile_set: TileSet, grid: Grid) -> Outcome {
 
   // Every cell that isn't pinned now fits the corrected level, or is listed.
   claim every at, cell in result.grid {
-    cell.is_pinned or suits(cell.tile, result.grid, at) or result.not_drawn.has(at)
+    cell.is_pinned or suits(tile_set, cell.tile, result.grid, at) or result.not_drawn.has(at)
   }
 
   // A cell is listed exactly when it needs a picture that doesn't exist.
@@ -36,13 +36,13 @@ pub fn fix(tile_set: TileSet, grid: Grid) -> Outcome {
     result.not_drawn.has(at)
       == (grid.get(at) is some(cell)
         and not cell.is_pinned
-        and not suits(cell.tile, grid, at)
+        and not suits(tile_set, cell.tile, grid, at)
         and lacks_picture(tile_set, grid, at))
   }
 
   // The shape that's listed is the one that the cell needs, so a picture drawn for it would suit.
   claim every at, shape in result.not_drawn {
-    every tile: Tile { tile.fits(shape) == suits(tile, result.grid, at) }
+    every tile: Tile { tile.fits(shape) == suits(tile_set, tile, result.grid, at) }
   }
 
   // Any new tile comes from the tile set.
@@ -57,7 +57,7 @@ pub fn fix(tile_set: TileSet, grid: Grid) -> Outcome {
   // No picture that suits the cell leaves fewer sides open than its new one.
   claim every at, cell in grid {
     result.grid[at] == cell or every tile in tile_set.of_kind(cell.tile.kind) {
-      not suits(tile, grid, at) or result.grid[at].tile.looseness() <= tile.looseness()
+      not suits(tile_set, tile, grid, at) or result.grid[at].tile.looseness() <= tile.looseness()
     }
   }
 
@@ -79,14 +79,14 @@ pub fn fix(tile_set: TileSet, grid: Grid) -> Outcome {
     }
 
     // This reads `grid` and never `fixed`, or one edit could ripple across the level.
-    match judge(tile_set, Neighborhood.of(grid, at)) {
+    match judge(tile_set, Neighborhood.of(tile_set, grid, at)) {
       :keep => {}
       :replace(tile) => fixed[at] = Cell { tile, is_pinned: false }
       :not_drawn(shape) => not_drawn[at] = shape
     }
   }
 
-  proof only_terrain_matters(grid, fixed)
+  proof only_terrain_matters(tile_set, grid, fixed)
   Outcome { grid: fixed, not_drawn }
 }
 
@@ -109,7 +109,7 @@ pub proof fn an_edit_stays_local(
   if before.has(far) {
     prove is_as_judged(tile_set, before, far, first.grid[far], first.not_drawn.get(far))
     prove is_as_judged(tile_set, after, far, second.grid[far], second.not_drawn.get(far))
-    prove Neighborhood.of(before, far) == Neighborhood.of(after, far)
+    prove identical(Neighborhood.of(tile_set, before, far), Neighborhood.of(tile_set, after, far))
   }
 }
 
@@ -120,8 +120,8 @@ pub proof fn a_second_run_changes_nothing(tile_set: TileSet, grid: Grid, again: 
 
   once = fix(tile_set, grid)
   twice = fix(tile_set, again)
-  only_terrain_matters(grid, again)
-  only_terrain_matters(once.grid, again)
+  only_terrain_matters(tile_set, grid, again)
+  only_terrain_matters(tile_set, once.grid, again)
   prove every at, _ in grid { twice.grid[at] == again[at] } by {
     prove if once.not_drawn.has(at) { lacks_picture(tile_set, again, at) }
   }
@@ -133,8 +133,8 @@ pub proof fn a_fresh_sketch_never_repeats(tile_set: TileSet, grid: Grid, at: Pos
   require side is :e | :s and grid.has(at) and grid.has(at.step(side))
 
   spec kind = grid[at].tile.kind
-  spec shape = Neighborhood.of(grid, at).shape()
-  spec next_shape = Neighborhood.of(grid, at.step(side)).shape()
+  spec shape = Neighborhood.of(tile_set, grid, at).shape()
+  spec next_shape = Neighborhood.of(tile_set, grid, at.step(side)).shape()
 
   require every _, cell in grid {
     tile_set.has(cell.tile)
@@ -150,7 +150,7 @@ pub proof fn a_fresh_sketch_never_repeats(tile_set: TileSet, grid: Grid, at: Pos
   next = at.step(side)
   outcome = fix(tile_set, grid)
   choices = best_fits(tile_set.of_kind(kind), shape)
-  (first, second) = (Neighborhood.of(grid, at), Neighborhood.of(grid, next))
+  (first, second) = (Neighborhood.of(tile_set, grid, at), Neighborhood.of(tile_set, grid, next))
   prove is_as_judged(tile_set, grid, at, outcome.grid[at], outcome.not_drawn.get(at))
   prove is_as_judged(tile_set, grid, next, outcome.grid[next], outcome.not_drawn.get(next))
   prove every tile in choices {
@@ -168,7 +168,7 @@ pub proof fn a_fresh_sketch_never_repeats(tile_set: TileSet, grid: Grid, at: Pos
 
 spec fn lacks_picture(tile_set: TileSet, grid: Grid, at: Position) -> Bool {
   grid.get(at) is some(cell)
-    and every tile in tile_set.of_kind(cell.tile.kind) { not suits(tile, grid, at) }
+    and every tile in tile_set.of_kind(cell.tile.kind) { not suits(tile_set, tile, grid, at) }
 }
 
 spec fn is_as_judged(
@@ -178,8 +178,8 @@ spec fn is_as_judged(
   now: Cell,
   listed: Shape?,
 ) -> Bool {
-  if not (Neighborhood.of(grid, at) returns _) { return false }
-  place = Neighborhood.of(grid, at)
+  if not (Neighborhood.of(tile_set, grid, at) returns _) { return false }
+  place = Neighborhood.of(tile_set, grid, at)
   if not (judge(tile_set, place) returns _) { return false }
   match judge(tile_set, place) {
     :keep => now == place.cell and listed is none

@@ -64,6 +64,66 @@ test "shapes that aren't drawn are listed, and the rest is still corrected" with
   })
 }
 
+// Expects these lines from `--check`, and an exit code of 1.
+fn expect_check(tiles: Str, level: Str, report: Str) {
+  write_file("tiles", tiles)
+  write_file("level", level)
+  expect run_command("--check tiles level") == CommandResult { exit_code: 1, stdout: "{report}\n" }
+  expect read_file("level") == level
+}
+
+test "a path runs on to a bridge that it joins, and the bridge still ends there" with scenarios {
+  tiles = """
+    path joins bridge
+    .. grass walkable any
+    ~~ water blocked sketch
+    w4 water blocked w
+    w6 water blocked e
+    :: path walkable sketch
+    p- path walkable n s
+    p> path walkable n e s
+    b< bridge walkable n s w
+    b> bridge walkable n e s
+    water joins bridge
+    """
+  level = "room west at 0 0\n.. ~~\np> b>\n.. ~~\nroom east at 2 0\n~~ ..\nb> ::\n~~ ..\n"
+  report = """
+    level:2: room west, row 1, column 2: would replace ~~ with w4
+    level:3: room west, row 2, column 1: would replace p> with p-
+    level:3: room west, row 2, column 2: would replace b> with b<
+    level:4: room west, row 3, column 2: would replace ~~ with w4
+    level:6: room east, row 1, column 1: would replace ~~ with w6
+    level:7: room east, row 2, column 2: would replace :: with p-
+    level:8: room east, row 3, column 1: would replace ~~ with w6
+    level: 7 tiles to replace, 0 not drawn
+    """
+  with_tool(() => expect_check(tiles, level, report))
+}
+
+test "joins count for inner corners, and don't chain" with scenarios {
+  tiles = """
+    ~~ water blocked sketch
+    w5 water blocked middle
+    wb water blocked ne
+    ## wall blocked sketch
+    [] gate walkable any
+    water joins wall
+    wall joins gate
+    water joins wall
+    """
+  report = """
+    level:2: room moat, row 1, column 1: not drawn: wall blocked s
+    level:2: room moat, row 1, column 2: not drawn: wall blocked s
+    level:2: room moat, row 1, column 4: not drawn: wall blocked s
+    level:3: room moat, row 2, column 1: would replace ~~ with w5
+    level:3: room moat, row 2, column 2: would replace ~~ with wb
+    level:3: room moat, row 2, column 3: not drawn: water blocked n
+    level:3: room moat, row 2, column 4: not drawn: water blocked nw
+    level: 2 tiles to replace, 5 not drawn
+    """
+  with_tool(() => expect_check(tiles, "room moat at 0 0\n## ## [] ##\n~~ ~~ ~~ ~~\n", report))
+}
+
 test "rooms in different files are never joined, and may overlap" with scenarios {
   with_tool(() => {
     write_file("bank", "room bank at 0 0\n.. w0!\n")

@@ -1,4 +1,5 @@
 // A tile set, which has a line for each tile: CODE TERRAIN walkable|blocked SHAPE... [+DECORATION]
+// Among them may be joins: TERRAIN joins TERRAIN
 import ./lines { Line, is_word, line_count, words_on }
 import ./shapes { Border, Fit, Shape, Side, adjoining_edges }
 
@@ -26,6 +27,7 @@ pub fn Tile.looseness(self) -> Int {
 pub type TileSet {
   by_code: Map<Text, Frozen<Tile>> = Map(),
   by_kind: Map<Kind, List<Frozen<Tile>>> = Map(),
+  joined: Map<Text, Set<Text>> = Map(),
 }
   claim every kind, family in @by_kind {
     every tile in family { tile.kind == kind }
@@ -69,6 +71,15 @@ pub fn TileSet.of_kind(self, kind: Kind) -> [Frozen<Tile>] {
   @by_kind.get(kind) else []
 }
 
+// Whether cells of `terrain` take those of `other` for their own.
+pub fn TileSet.joins(self, terrain: Str, other: Str) -> Bool {
+  @joined.get(terrain) is some(others) and others.has(other)
+}
+
+fn TileSet.add_join(edit self, terrain: Str, other: Str) {
+  @joined.get_or_insert(terrain, Set()).add(other)
+}
+
 fn TileSet.add(edit self, take tile: Tile) {
   proved require is_code(tile.code) and not @by_code.has(tile.code)
 
@@ -78,7 +89,7 @@ fn TileSet.add(edit self, take tile: Tile) {
 }
 
 pub fn parse(file: Str) -> TileSet {
-  // Every line gives a tile that's as it was written, and there are no other tiles.
+  // Every line gives a tile or a join that's as it was written, and there are no others.
   claim if succeeds {
     every line in 0..line_count(file) { result.has_line(words_on(file, line)) }
   }
@@ -91,6 +102,12 @@ pub fn parse(file: Str) -> TileSet {
     invariant every done in 0.._rest.done { tile_set.has_line(words_on(file, done)) }
 
     if line.words.is_empty() { continue }
+    if join_on(line) is some((terrain, other)) {
+      if terrain == other { fail line.mistake("'{terrain}' can't join itself") }
+      tile_set.add_join(terrain, other)
+      continue
+    }
+
     tile = parse_tile(line)
     if tile_set.find(tile.code) is not none {
       fail line.mistake("the code '{tile.code}' is defined twice")
@@ -99,17 +116,48 @@ pub fn parse(file: Str) -> TileSet {
     tile_set.add(tile)
   }
 
+  tile_set.check_terrains(file)
   tile_set
 }
 
+// Returns the terrain that joins and the one that's joined, or none if the line isn't a join.
+fn join_on(line: Line) -> (Str, Str)? {
+  [terrain, verb, other] = line.words else return none
+  if verb.text == "joins" { (terrain.text, other.text) } else { none }
+}
+
+// Fails at the first of the mistakes that only show once the whole file has been read.
+fn TileSet.check_terrains(self, file: Str) {
+  terrains = Set.of(@by_kind.keys().map(kind => kind.terrain))
+  for line in lines.of(file) {
+    (terrain, other) = join_on(line) else continue
+    for name in [terrain, other] {
+      if not terrains.has(name) { fail line.mistake("no tile has the terrain '{name}'") }
+    }
+  }
+}
+
 spec fn TileSet.has_line(self, words: [[u8]]) -> Bool {
-  words.is_empty() or any _, tile in @by_code { tile.is_written_as(words) }
+  words.is_empty()
+    or (any _, tile in @by_code { tile.is_written_as(words) })
+    or any terrain, others in @joined {
+      any other in others { is_join(words, terrain, other) }
+    }
 }
 
 spec fn TileSet.is_from_lines(self, file: [u8], count: Int) -> Bool {
-  every _, tile in @by_code {
+  (every _, tile in @by_code {
     any line in 0..count { tile.is_written_as(words_on(file, line)) }
-  }
+  })
+    and every terrain, others in @joined {
+      every other in others {
+        any line in 0..count { is_join(words_on(file, line), terrain, other) }
+      }
+    }
+}
+
+spec fn is_join(words: [[u8]], terrain: [u8], other: [u8]) -> Bool {
+  words.size == 3 and words[0] == terrain and words[1] == "joins".bytes and words[2] == other
 }
 
 spec fn Tile.is_written_as(self, words: [[u8]]) -> Bool {

@@ -45,7 +45,23 @@ test "a mistake is refused with its line" {
     ("b grass walkable n n?", "'n' is named twice"),
     ("b grass walkable ne n", "covers the corner 'ne'"),
     ("b grass walkable w sw?", "covers the corner 'sw'"),
+    ("grass joins", "expected CODE TERRAIN"),
+    ("grass joins grass too", "found 'grass'"),
+    ("grass joins grass", "'grass' can't join itself"),
+    ("grass joins lava", "no tile has the terrain 'lava'"),
+    ("lava joins grass", "no tile has the terrain 'lava'"),
   )
   expect parse("a grass walkable any\n\n{line}\n") fails Mistake { line_number: 3, message }
     and message.contains(complaint)
+}
+
+test "a join may come anywhere and be repeated, and goes one way" {
+  tile_set = parse("water joins grass // a ford\n{sample}\nwater joins grass")
+  expect tile_set.joins("water", "grass") and not tile_set.joins("grass", "water")
+  expect tile_set.find("water") is none
+}
+
+test "'joins' and 'room' can still be terrains" {
+  tile_set = parse("a joins walkable any\njoins room blocked any\nroom joins joins")
+  expect tile_set.find("a")?.kind.terrain == "joins" and tile_set.joins("room", "joins")
 }

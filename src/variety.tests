@@ -264,3 +264,10 @@ test "a neighbor's picture is avoided, unless it would be replaced whatever lay 
     expect outcomes.all(((middle, _)) => (middle != usual) == can_stay)
   }
 }
+
+test "a neighbor's picture is avoided if it fits only because of a join" {
+  tile_set = tiles.parse("{tile_text_of("ab", "middle")}water joins grass")
+  rows = [".".repeat(60), "a~".repeat(30)]
+  expect drawn(fixer.fix(tile_set, grid_of(tile_set, rows.map(row => row[..]))).grid)
+    == "{rows[0]}/{"ab".repeat(30)}"
+}

@@ -46,6 +46,10 @@ pub table Stock | line: Str                       | kind: Str               | pa
   r0            | "rock blocked n e s w"          | "rock blocked"          | "####...."
 }
 
+pub type Terrain = grass | water | rock
+pub data Join { terrain: Terrain, other: Terrain, before: Stock }
+pub type Joins = List<Join> where it.size <= 3
+
 pub data Picture { code: Code, line: Text, kind: Text, pattern: Text }
 
 // Puts a new picture in the place of a stock one. Half of its sides are left open, so it often
@@ -95,6 +99,7 @@ pub data Room { area: Area, name: Code, indent: Gap?, ending: Ending }
 
 pub data World {
   redrawings: List<Redrawing>,
+  wished_joins: Joins,
   first_code: Code,
   first_picture: Stock,
   cells: [[Typed; width]; height],
@@ -142,12 +147,27 @@ pub fn line_for(kind: Str, pattern: Str) -> Text {
   words.join(" ")
 }
 
+fn Picture.terrain(self) -> Str { @kind.cut(' ').0 }
+
+// Leaves out the joins for which a tile set is refused.
+fn World.joins(self, pictures: [Picture]) -> List<Join> {
+  @wished_joins.filter(join => {
+    join.terrain != join.other
+      and [join.terrain, join.other].all(end => pictures.any(other => other.terrain() == end.name))
+  })
+}
+
 pub fn Picture.suits(self, shape: Str) -> Bool {
   @pattern != "" and every i in 0..8 { @pattern[i] == '?' or @pattern[i] == shape[i] }
 }
 
 pub fn World.tile_text(self) -> Text {
-  lines = @pictures().map(picture => "{picture.code.text} {picture.line}\n")
+  pictures = @pictures()
+  var lines = pictures.map(picture => "{picture.code.text} {picture.line}\n")
+  for join in @joins(pictures) {
+    lines[Int(join.before)].insert(0, "{join.terrain.name} joins {join.other.name}\n")
+  }
+
   lines[Int(@first_picture)..].join("") + lines[..Int(@first_picture)].join("")
 }
 
@@ -256,7 +276,9 @@ pub fn World.shape(self, pictures: [Picture], x: Int, y: Int) -> Text {
 }
 
 fn World.is_foreign(self, pictures: [Picture], x: Int, y: Int, dx: Int, dy: Int) -> Bool {
-  @has_cell(x + dx, y + dy)
-    and pictures[Int(@cells[y + dy][x + dx].picture)].kind.cut(' ').0
-      != pictures[Int(@cells[y][x].picture)].kind.cut(' ').0
+  if not @has_cell(x + dx, y + dy) { return false }
+  own = pictures[Int(@cells[y][x].picture)].terrain()
+  other = pictures[Int(@cells[y + dy][x + dx].picture)].terrain()
+  other != own
+    and not @joins(pictures).any(join => join.terrain.name == own and join.other.name == other)
 }
