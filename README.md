@@ -57,6 +57,20 @@ A line of three words, anywhere in the tile set, lets one terrain run on into an
 A path cell then takes bridge cells for its own terrain, for edges and inner corners alike. The
 bridge still has an edge toward the path, unless it joins that too. Joins don't chain.
 
+### Edges for one neighbor
+A side may name a terrain. It fits only where that edge or corner is, and the cell in exactly that
+direction has that terrain:
+
+    s7  water  blocked   n:sand w
+    sb  water  blocked   ne:sand
+
+Once any water tile names sand, the plain sides of all water tiles no longer fit against sand,
+whatever their ground or decoration. So painting a beach beside a finished pond changes its shore.
+Plain sides still fit against the terrains that no water tile names, and `?` and `any` against all.
+
+A join or a side has to name another terrain, which some tile has. A side can't have both a name and
+a `?`, or name a terrain that its own joins.
+
 ## Levels
 A level file has all of the level's rooms. `at X Y` places a room's top left cell, with X growing to
 the right and Y downward. Rooms that touch are joined. A `!` after a code pins that tile.

@@ -35,12 +35,14 @@ fn cell_beside(grid: Grid, at: Position, side: Side) -> Cell? { grid.get(at.step
 
 // Where the level ends, the cell's own terrain is taken to go on.
 pub fn Neighborhood.shape(self) -> Shape {
-  Shape.among(side => @around[Int(side)] is some(other) and @cell.borders_on(other, @tile_set))
+  Shape.among(side => @cell.border_toward(@around[Int(side)], @tile_set))
 }
 
-fn Cell.borders_on(self, other: Cell, tile_set: TileSet) -> Bool {
+fn Cell.border_toward(self, neighbor: Cell?, tile_set: TileSet) -> Border {
+  other = neighbor else return :absent
   (own, faced) = (@tile.kind.terrain[..], other.tile.kind.terrain[..])
-  faced != own and not tile_set.joins(own, faced)
+  if faced == own or tile_set.joins(own, faced) { return :absent }
+  if tile_set.names(own, faced) { :against(faced) } else { :drawn }
 }
 
 // Whether the neighbor to the north, east, south or west may keep its tile. Three of its own
@@ -52,15 +54,22 @@ pub fn Neighborhood.may_keep(self, side: Side) -> Bool {
 
   neighbor = @around[Int(side)] else return false
   if neighbor.is_pinned { return true }
+  fit = neighbor.tile.fit else return false
   for unseen in 0..8 {
     shape = Shape.among(onward => {
       (dx, dy) = (side.dx + onward.dx, side.dy + onward.dy)
-      if dx.abs() == 2 { return ((unseen >> (dy + 1)) & 1) == 1 }
-      if dy.abs() == 2 { return ((unseen >> (dx + 1)) & 1) == 1 }
-      @cell_at(dx, dy) is some(other) and neighbor.borders_on(other, @tile_set)
+      if dx.abs() < 2 and dy.abs() < 2 {
+        return neighbor.border_toward(@cell_at(dx, dy), @tile_set)
+      }
+
+      across = if dx.abs() == 2 { dy } else { dx }
+      if ((unseen >> (across + 1)) & 1) == 0 { return :absent }
+
+      // What can't be seen may be the very terrain that the picture names.
+      if fit.border(onward).is_drawn() { fit.border(onward) } else { :drawn }
     })
 
-    if neighbor.tile.fits(shape) { return true }
+    if fit.accepts(shape) { return true }
   }
 
   false
@@ -73,19 +82,17 @@ fn Neighborhood.cell_at(self, dx: Int, dy: Int) -> Cell? {
 
 // For claims, this says what it means for a tile to fit at a position, straight from the grid.
 pub spec fn suits(tile_set: TileSet, tile: Tile, grid: Grid, at: Position) -> Bool {
-  n = is_foreign(tile_set, grid, at, 0, -1)
-  e = is_foreign(tile_set, grid, at, 1, 0)
-  s = is_foreign(tile_set, grid, at, 0, 1)
-  w = is_foreign(tile_set, grid, at, -1, 0)
-  tile.fit is some(fit)
-    and agrees(fit.border(:n), n)
-    and agrees(fit.border(:e), e)
-    and agrees(fit.border(:s), s)
-    and agrees(fit.border(:w), w)
-    and agrees(fit.border(:ne), not n and not e and is_foreign(tile_set, grid, at, 1, -1))
-    and agrees(fit.border(:se), not s and not e and is_foreign(tile_set, grid, at, 1, 1))
-    and agrees(fit.border(:sw), not s and not w and is_foreign(tile_set, grid, at, -1, 1))
-    and agrees(fit.border(:nw), not n and not w and is_foreign(tile_set, grid, at, -1, -1))
+  own = grid.get(at)?.tile.kind.terrain else return false
+  fit = tile.fit else return false
+  every side: Side {
+    faced = terrain_faced(tile_set, grid, at, side)
+    match fit.border(side) {
+      :drawn => faced is some(other) and not tile_set.names(own, other)
+      :against(name) => faced == name and tile_set.names(own, name)
+      :absent => faced is none
+      :either => true
+    }
+  }
 }
 
 // This is why one pass is enough: replacing a neighbor's picture can't make a tile stop fitting.
@@ -101,15 +108,19 @@ pub proof fn only_terrain_matters(tile_set: TileSet, first: Grid, second: Grid) 
   }
 }
 
-spec fn agrees(border: Border, is_needed: Bool) -> Bool {
-  border != if is_needed { :absent } else { :drawn }
+// Returns the terrain across a cell's edge or inner corner, or none if this side has neither.
+spec fn terrain_faced(tile_set: TileSet, grid: Grid, at: Position, side: Side) -> Text? {
+  is_covered = side.dx != 0
+    and side.dy != 0
+    and (foreign_terrain(tile_set, grid, at, side.dx, 0) is not none
+      or foreign_terrain(tile_set, grid, at, 0, side.dy) is not none)
+  if is_covered { none } else { foreign_terrain(tile_set, grid, at, side.dx, side.dy) }
 }
 
-spec fn is_foreign(tile_set: TileSet, grid: Grid, at: Position, dx: Int, dy: Int) -> Bool {
-  x = Int.of(at.x + dx) else return false
-  y = Int.of(at.y + dy) else return false
-  grid.get(at) is some(cell)
-    and grid.get(Position { x, y }) is some(other)
-    and other.tile.kind.terrain != cell.tile.kind.terrain
-    and not tile_set.joins(cell.tile.kind.terrain, other.tile.kind.terrain)
+spec fn foreign_terrain(tile_set: TileSet, grid: Grid, at: Position, dx: Int, dy: Int) -> Text? {
+  x = try Int.of(at.x + dx)
+  y = try Int.of(at.y + dy)
+  own = try grid.get(at)?.tile.kind.terrain
+  other = try grid.get(Position { x, y })?.tile.kind.terrain
+  if other == own or tile_set.joins(own, other) { none } else { other }
 }

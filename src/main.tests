@@ -124,6 +124,64 @@ test "joins count for inner corners, and don't chain" with scenarios {
   with_tool(() => expect_check(tiles, "room moat at 0 0\n## ## [] ##\n~~ ~~ ~~ ~~\n", report))
 }
 
+test "a side that names a terrain is used against it, and nowhere else" with scenarios {
+  tiles = """
+    .. grass walkable any
+    ,, sand walkable any
+    ## wall blocked any
+    ~~ water blocked sketch
+    w8 water blocked n
+    s8 water blocked n:sand
+    R? water blocked n? +rock
+    wb water blocked ne
+    sb water blocked ne:sand
+    w4 water blocked w
+    s7 water blocked n:sand w
+    w5 water blocked middle
+    """
+  level = """
+    room shore at 0 0
+    .. ,, ,, ,,  ,, ## ..
+    s8 w8 s8 w8! R? ~~ w8
+    room cove at 20 0
+    w5! ,,
+    wb  s8
+    room corner at 30 0
+    .. ,,
+    .. ~~
+    """
+  report = """
+    level:3: room shore, row 2, column 1: would replace s8 with w8
+    level:3: room shore, row 2, column 2: would replace w8 with s8
+    level:3: room shore, row 2, column 6: would replace ~~ with w8
+    level:6: room cove, row 2, column 1: would replace wb with sb
+    level:9: room corner, row 2, column 2: would replace ~~ with s7
+    level: 5 tiles to replace, 0 not drawn
+    """
+  with_tool(() => expect_check(tiles, level, report))
+}
+
+test "a tile set with a wrong join or name is refused, and no level is touched" with scenarios {
+  (tiles, complaint) = each(
+    (
+      "s8 water blocked n:sand\nwater joins lava\n,, sand walkable any\nwater joins sand\n",
+      "2: a side can't name 'sand', since 'water' joins it",
+    ),
+    (
+      "water joins lava\n,, sand walkable any\ns8 water blocked n:sand?\n",
+      "4: a side can't have both a name and a '?', as 'n:sand?' does",
+    ),
+  )
+
+  with_tool(() => {
+    write_file("tiles", "~~ water blocked sketch\n{tiles}")
+    write_file("level", "room a at 0 0\n~~\n")
+    expect run_command("tiles level")
+      == CommandResult { exit_code: 2, stderr: "tilefix: tiles:{complaint}\n" }
+    expect read_file("level") == "room a at 0 0\n~~\n"
+  })
+}
+
 test "rooms in different files are never joined, and may overlap" with scenarios {
   with_tool(() => {
     write_file("bank", "room bank at 0 0\n.. w0!\n")

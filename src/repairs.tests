@@ -84,6 +84,20 @@ test "whatever its neighbors, a cell is fixed once the line that was listed for 
   }
 }
 
+test "so is one that needs names, even if only a tile of another kind has them" {
+  tile_text = ". grass walkable any\n, sand walkable any\n~ water blocked sketch\nL water walkable ne:sand +lily\n"
+  tile_set = tiles.parse(tile_text)
+  for digits in 0..Int(3).pow(8) {
+    codes = List.filled_by(8, i => ["~!", ".!", ",!"][digits / Int(3).pow(i) % 3])
+    level =
+      "room a at -1 -1\n{codes[..3].join(" ")}\n{codes[3]} ~ {codes[4]}\n{codes[5..].join(" ")}"
+    [Finding { event: :not_drawn(line), .. }] =
+      repair(tile_set, level).findings else panic("the middle cell alone is listed")
+
+    expect repair(tiles.parse("{tile_text}N {line}"), level).text == level.replace(" ~ ", " N ")
+  }
+}
+
 // The model allows any of the best pictures, so this pins the very ones that are chosen. The
 // checksum comes from the program as it was before it had joins or names.
 test "a tile set with no joins or names gives the results that it always gave" {

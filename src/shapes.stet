@@ -23,24 +23,31 @@ pub table adjoining_edges(side: Side) -> (Side, Side)? {
   else => none
 }
 
-// For each Side, whether a cell needs an edge or an inner corner there.
-pub data Shape { borders: [Bool; 8] }
+// What a picture shows on a side, or a cell needs there. `drawn` is a plain edge or inner corner,
+// and `against` is one for a single terrain. With `either`, a picture looks right whatever lies
+// there.
+pub type Border = drawn | against(Text) | absent | either
 
-// `is_foreign` says whether the neighbor on a side has another terrain. An edge covers the corners
-// at its ends, which leaves 47 shapes of the 256 arrangements of neighbors.
-pub fn Shape.among(is_foreign: fn(Side) -> Bool) -> Shape {
-  n = is_foreign(:n)
-  e = is_foreign(:e)
-  s = is_foreign(:s)
-  w = is_foreign(:w)
-  ne = is_foreign(:ne) and not n and not e
-  se = is_foreign(:se) and not s and not e
-  sw = is_foreign(:sw) and not s and not w
-  nw = is_foreign(:nw) and not n and not w
+pub fn Border.is_drawn(self) -> Bool { self is :drawn | :against(_) }
+
+// The Border that a cell needs on each Side, which is never `either`.
+pub data Shape { borders: [Border; 8] }
+
+// `toward` says which border the neighbor on a side calls for. An edge covers the corners at its
+// ends, which leaves 47 shapes of the 256 arrangements of neighbors, if no terrain is named.
+pub fn Shape.among(toward: fn(Side) -> Border) -> Shape {
+  n = toward(:n)
+  e = toward(:e)
+  s = toward(:s)
+  w = toward(:w)
+  ne = if n.is_drawn() or e.is_drawn() { Border.absent } else { toward(:ne) }
+  se = if s.is_drawn() or e.is_drawn() { Border.absent } else { toward(:se) }
+  sw = if s.is_drawn() or w.is_drawn() { Border.absent } else { toward(:sw) }
+  nw = if n.is_drawn() or w.is_drawn() { Border.absent } else { toward(:nw) }
   Shape { borders: [n, e, s, w, ne, se, sw, nw] }
 }
 
-pub fn Shape.has(self, side: Side) -> Bool { @borders[Int(side)] }
+pub fn Shape.has(self, side: Side) -> Bool { @borders[Int(side)].is_drawn() }
 
 // Whether one of the shape's edges leads on to this side, as both of a corner's do. In the open,
 // that's true of all four sides.
@@ -56,18 +63,18 @@ pub fn Shape.runs_toward(self, side: Side) -> Bool {
 
 // Spells the shape as a tile set does, so that an artist can copy it there.
 pub fn Shape.spelling(self) -> Text {
-  names = Side.all.filter(side => @has(side)).map(side => side.name)
-  if names.is_empty() { "middle" } else { names.join(" ") }
-}
+  words = Side.all.filter(side => @has(side)).map(side => {
+    if @borders[Int(side)] is :against(terrain) { "{side.name}:{terrain}" } else { "{side.name}" }
+  })
 
-// Whether a picture has a border on a side. With `either`, it looks right both ways.
-pub type Border = drawn | absent | either
+  if words.is_empty() { "middle" } else { words.join(" ") }
+}
 
 // The shapes that a picture fits, as a Border for each Side.
 pub data Fit { borders: [Border; 8] }
 
-pub fn Fit.border(self, side: Side) -> Border { @borders[Int(side)] }
+pub fn Fit.border(self, side: Side) -> read Border { @borders[Int(side)] }
 
 pub fn Fit.accepts(self, shape: Shape) -> Bool {
-  Side.all.all(side => @border(side) == :either or (@border(side) == :drawn) == shape.has(side))
+  Side.all.all(side => @border(side) is :either or @border(side) == shape.borders[Int(side)])
 }

@@ -17,6 +17,12 @@ pub data Tile { code: Text, kind: Kind, fit: Fit? }
 
 pub fn Tile.fits(self, shape: Shape) -> Bool { @fit is some(fit) and fit.accepts(shape) }
 
+// Returns the terrains that the tile's sides name.
+fn Tile.names(self) -> List<Text> {
+  fit = @fit else return []
+  fit.borders.filter_map(border => if border is :against(terrain) { copy terrain } else { none })
+}
+
 // Counts the sides that the tile leaves open. The fewer, the more exactly it was drawn for a place.
 pub fn Tile.looseness(self) -> Int {
   claim if @fit is some(fit) { result == fit.borders.count(border => border == :either) }
@@ -28,6 +34,7 @@ pub type TileSet {
   by_code: Map<Text, Frozen<Tile>> = Map(),
   by_kind: Map<Kind, List<Frozen<Tile>>> = Map(),
   joined: Map<Text, Set<Text>> = Map(),
+  named: Map<Text, Set<Text>> = Map(),
 }
   claim every kind, family in @by_kind {
     every tile in family { tile.kind == kind }
@@ -76,6 +83,11 @@ pub fn TileSet.joins(self, terrain: Str, other: Str) -> Bool {
   @joined.get(terrain) is some(others) and others.has(other)
 }
 
+// Whether any tile of `terrain`, whatever its ground or decoration, has a side that names `other`.
+pub fn TileSet.names(self, terrain: Str, other: Str) -> Bool {
+  @named.get(terrain) is some(others) and others.has(other)
+}
+
 fn TileSet.add_join(edit self, terrain: Str, other: Str) {
   @joined.get_or_insert(terrain, Set()).add(other)
 }
@@ -83,6 +95,7 @@ fn TileSet.add_join(edit self, terrain: Str, other: Str) {
 fn TileSet.add(edit self, take tile: Tile) {
   proved require is_code(tile.code) and not @by_code.has(tile.code)
 
+  for name in tile.names() { @named.get_or_insert(tile.kind.terrain, Set()).add(name) }
   shared_tile = Frozen.of(tile)
   @by_code[shared_tile.code] = shared_tile
   @by_kind.get_or_insert(shared_tile.kind, []).push(shared_tile)
@@ -130,11 +143,23 @@ fn join_on(line: Line) -> (Str, Str)? {
 fn TileSet.check_terrains(self, file: Str) {
   terrains = Set.of(@by_kind.keys().map(kind => kind.terrain))
   for line in lines.of(file) {
-    (terrain, other) = join_on(line) else continue
-    for name in [terrain, other] {
-      if not terrains.has(name) { fail line.mistake("no tile has the terrain '{name}'") }
+    if join_on(line) is some((terrain, other)) {
+      check_known(line, terrains, terrain)
+      check_known(line, terrains, other)
+    } else if line.words.first() is some(code) {
+      tile = @by_code[code.text]
+      for name in tile.names() {
+        check_known(line, terrains, name)
+        if @joins(tile.kind.terrain, name) {
+          fail line.mistake("a side can't name '{name}', since '{tile.kind.terrain}' joins it")
+        }
+      }
     }
   }
+}
+
+fn check_known(line: Line, terrains: Set<Text>, name: Str) {
+  if not terrains.has(name) { fail line.mistake("no tile has the terrain '{name}'") }
 }
 
 spec fn TileSet.has_line(self, words: [[u8]]) -> Bool {
@@ -176,19 +201,34 @@ spec fn Tile.is_written_as(self, words: [[u8]]) -> Bool {
 
 spec fn is_spelled(fit: Fit?, words: [[u8]]) -> Bool {
   if words == ["sketch".bytes] { return fit is none }
-  fit is some(sides) and every side: Side {
-    sides.border(side)
-      == if words == ["any".bytes] { Border.either } else { border_named(side, words) }
+  sides = fit else return false
+  if words == ["middle".bytes] {
+    return every side: Side { sides.border(side) is :absent }
   }
+
+  if words == ["any".bytes] {
+    return every side: Side { sides.border(side) is :either }
+  }
+
+  has_sides(sides, words)
 }
 
-spec fn border_named(side: Side, words: [[u8]]) -> Border {
-  if words.has(side.name.bytes) {
-    :drawn
-  } else if words.has(side.name.bytes + ['?']) {
-    :either
-  } else {
-    :absent
+// True if each border is among the words, and each word is one of the borders.
+spec fn has_sides(fit: Fit, words: [[u8]]) -> Bool {
+  (every side: Side {
+    fit.border(side) is :absent or any word in words { spells(word, side, fit.border(side)) }
+  })
+    and every word in words {
+      any side: Side { spells(word, side, fit.border(side)) }
+    }
+}
+
+spec fn spells(word: [u8], side: Side, border: Border) -> Bool {
+  match border {
+    :drawn => word == side.name.bytes
+    :against(terrain) => word == side.name.bytes + [':'] + terrain.bytes
+    :either => word == side.name.bytes + ['?']
+    :absent => false
   }
 }
 
@@ -216,11 +256,13 @@ fn parse_tile(line: Line) -> Tile {
   if decoration == "" { fail line.mistake("expected a decoration's name after '+'") }
   shape_end = if decoration is none { words.size } else { words.size - 1 }
 
-  Tile {
-    code,
-    kind: Kind { terrain, ground, decoration },
-    fit: parse_fit(line, words[3..shape_end]),
+  fit = parse_fit(line, words[3..shape_end])
+  tile = Tile { code, kind: Kind { terrain, ground, decoration }, fit }
+  if tile.names().any(name => name == terrain) {
+    fail line.mistake("a side can't name '{terrain}', which is the tile's own terrain")
   }
+
+  tile
 }
 
 fn parse_fit(line: Line, words: [Str]) -> Fit? {
@@ -236,34 +278,44 @@ fn parse_fit(line: Line, words: [Str]) -> Fit? {
 }
 
 fn parse_sides(line: Line, words: [Str]) -> Fit {
-  claim if succeeds {
-    every side: Side {
-      result.border(side) == border_named(side, words.map(word => word.bytes))
-    }
-  }
+  claim if succeeds { has_sides(result, words.map(word => word.bytes)) }
 
   var fit = Fit { borders: [Border.absent; 8] }
   for index, word in words {
-    invariant every side: Side {
-      fit.border(side) == border_named(side, words[..index].map(done => done.bytes))
-    }
+    invariant has_sides(fit, words[..index].map(done => done.bytes))
 
-    side = Side.from_name(word.trim_suffix("?")) else fail line.mistake(
-      "expected sides such as 'n se w?', or just 'middle', 'any' or 'sketch', "
-        + "but found '{word}'"
-    )
-
+    (side, border) = parse_side(line, word)
     if fit.border(side) != :absent { fail line.mistake("the side '{side.name}' is named twice") }
-    fit.borders[Int(side)] = if word.ends_with("?") { :either } else { :drawn }
+    fit.borders[Int(side)] = border
   }
 
   for corner in Side.all {
     (first, second) = adjoining_edges(corner) else continue
-    is_covered = fit.border(first) == :drawn or fit.border(second) == :drawn
+    is_covered = fit.border(first).is_drawn() or fit.border(second).is_drawn()
     if is_covered and fit.border(corner) != :absent {
       fail line.mistake("an edge already covers the corner '{corner.name}', so leave that out")
     }
   }
 
   fit
+}
+
+fn parse_side(line: Line, word: Str) -> (Side, Border) {
+  claim if succeeds { spells(word, result.0, result.1) }
+
+  (head, name) = word.cut(':')
+  side = Side.from_name(head.trim_suffix("?")) else fail line.mistake(
+    "expected sides such as 'n se w?', or just 'middle', 'any' or 'sketch', " + "but found '{word}'"
+  )
+
+  terrain = name else return (side, if head.ends_with("?") { :either } else { :drawn })
+  if terrain.is_empty() {
+    fail line.mistake("expected a terrain's name after '{word}'")
+  }
+
+  if head.ends_with("?") or terrain.ends_with("?") {
+    fail line.mistake("a side can't have both a name and a '?', as '{word}' does")
+  }
+
+  (side, :against(terrain))
 }

@@ -45,6 +45,19 @@ test "a mistake is refused with its line" {
     ("b grass walkable n n?", "'n' is named twice"),
     ("b grass walkable ne n", "covers the corner 'ne'"),
     ("b grass walkable w sw?", "covers the corner 'sw'"),
+    ("b water blocked n:grass?", "both a name and a '?'"),
+    ("b water blocked n?:grass", "both a name and a '?'"),
+    ("b water blocked n:?", "both a name and a '?'"),
+    ("b water blocked n:", "expected a terrain's name after 'n:'"),
+    ("b water blocked n: grass", "expected a terrain's name after 'n:'"),
+    ("b water blocked :grass", "found ':grass'"),
+    ("b water blocked any:grass", "found 'any:grass'"),
+    ("b water blocked n:grass n", "'n' is named twice"),
+    ("b water blocked n:grass ne", "covers the corner 'ne'"),
+    ("b water blocked n ne:grass", "covers the corner 'ne'"),
+    ("b water blocked n:water", "the tile's own terrain"),
+    ("b water blocked n:grass sw:lava", "no tile has the terrain 'lava'"),
+    ("b water blocked n:grass\nwater joins grass", "since 'water' joins it"),
     ("grass joins", "expected CODE TERRAIN"),
     ("grass joins grass too", "found 'grass'"),
     ("grass joins grass", "'grass' can't join itself"),
@@ -64,4 +77,36 @@ test "a join may come anywhere and be repeated, and goes one way" {
 test "'joins' and 'room' can still be terrains" {
   tile_set = parse("a joins walkable any\njoins room blocked any\nroom joins joins")
   expect tile_set.find("a")?.kind.terrain == "joins" and tile_set.joins("room", "joins")
+}
+
+test "a side may name a terrain that comes later, or that joins the tile's own" {
+  tile_set = parse(
+    "a water blocked w:a:b?c n? se:sand\nb a:b?c blocked any\nc sand blocked sketch\nsand joins water"
+  )
+  expect tile_set.find("a")?.fit == Fit {
+    borders: [
+      :either,
+      :absent,
+      :absent,
+      :against("a:b?c"),
+      :absent,
+      :against("sand"),
+      :absent,
+      :absent,
+    ],
+  }
+
+  expect tile_set.names("water", "sand") and not tile_set.names("sand", "water")
+}
+
+test "a mistake that needs the whole file is reported only if there's no other, earliest first" {
+  late = ["grass joins lava", "a grass walkable n:lava", "b grass walkable n:sand"]
+  early = ["lava joins lava", "c lava blocked n:lava", "c grass walkable n:", "c grass"]
+  (first, second) = (each(0..3), each(0..3))
+  if first == second { return }
+  file = "grass joins sand\n{late[first]}\n{late[second]}\n, sand walkable any\n"
+  expect parse(file) fails Mistake { line_number: 2, .. }
+  for line in early {
+    expect parse(file + line) fails Mistake { line_number: 5, .. }
+  }
 }

@@ -90,7 +90,10 @@ fn times_beside(place: Neighborhood, tile: Tile) -> (Int, Int) {
 // repeat in another terrain.
 fn can_repeat(choices: [Frozen<Tile>], shape: Shape, side: Side) -> Bool {
   axis = if side is :n | :s { [Side.n, :s] } else { [Side.e, :w] }
-  not shape.has(side) and choices.any(tile => axis.all(end => tile.fit?.border(end) != :drawn))
+  not shape.has(side)
+    and choices.any(
+      tile => not axis.any(end => tile.fit is some(fit) and fit.border(end).is_drawn())
+    )
 }
 
 // `count` is the number of pictures, and `rivals` are the sides on which they could repeat. A loose

@@ -250,7 +250,18 @@ fn Patch.fixed(self, tile_set: tiles.TileSet, code: Str) -> (Text, Text) {
 }
 
 test "a neighbor's picture is avoided, unless it would be replaced whatever lay beyond it" {
-  shape = each("middle", "n", "e w", "ne", "s ne?", "n? e? w?", "w? nw? se?")
+  shape = each(
+    "middle",
+    "n",
+    "e w",
+    "ne",
+    "s ne?",
+    "n? e? w?",
+    "w? nw? se?",
+    "n:grass",
+    "n? se:grass",
+    "e? s:grass w?",
+  )
   side = each(Side.n, :e, :s, :w)
   tile_set = tiles.parse("{tile_text_of("abcde", shape)}x water blocked any\n")
   for near in 0..512 {
@@ -270,4 +281,11 @@ test "a neighbor's picture is avoided if it fits only because of a join" {
   rows = [".".repeat(60), "a~".repeat(30)]
   expect drawn(fixer.fix(tile_set, grid_of(tile_set, rows.map(row => row[..]))).grid)
     == "{rows[0]}/{"ab".repeat(30)}"
+}
+
+test "three pictures that name a terrain never repeat along it" {
+  tile_set = tile_set_of("abc", each("n:grass", "n:grass e? w?"))
+  rows = [".".repeat(300), each("~", "a~~", "a~b~").repeat(300).first_bytes(300)]
+  shore = drawn(fixer.fix(tile_set, grid_of(tile_set, rows.map(row => row[..]))).grid)[301..]
+  expect not has_repeat(shore) and not shore.contains("~")
 }

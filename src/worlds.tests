@@ -24,7 +24,8 @@ pub table Code | text: Str   | width: Int {
 }
 
 // The model spells a shape as one character for each of n e s w ne se sw nw: # for a border, . for
-// none and ? for either. Some shapes have several pictures, some a loose one and some none.
+// none and ? for either, or the initial of the terrain that it names. Some shapes have several
+// pictures, some a loose one and some none.
 pub table Stock | line: Str                       | kind: Str               | pattern: Str {
   g0            | "grass walkable any"            | "grass walkable"        | "????????"
   g1            | "grass walkable any +daisy"     | "grass walkable +daisy" | "????????"
@@ -46,13 +47,18 @@ pub table Stock | line: Str                       | kind: Str               | pa
   r0            | "rock blocked n e s w"          | "rock blocked"          | "####...."
 }
 
-pub type Terrain = grass | water | rock
+pub table Terrain | initial: Str {
+  grass           | "g"
+  water           | "w"
+  rock            | "r"
+}
+
 pub data Join { terrain: Terrain, other: Terrain, before: Stock }
 pub type Joins = List<Join> where it.size <= 3
 
 pub data Picture { code: Code, line: Text, kind: Text, pattern: Text }
 
-// Puts a new picture in the place of a stock one. Half of its sides are left open, so it often
+// Puts a new picture in the place of a stock one. Many of its sides are left open, so it often
 // fits.
 pub data Redrawing { replaced: Stock, kind_of: Stock, marks: [Mark; 8] }
 
@@ -61,6 +67,10 @@ pub table Mark | text: Str {
   absent       | "."
   drawn        | "#"
   open_too     | "?"
+  open_three   | "?"
+  grass        | "g"
+  water        | "w"
+  rock         | "r"
 }
 
 pub table Gap | spaces: Int | rest: Str {
@@ -123,13 +133,28 @@ pub fn World.pictures(self) -> List<Picture> {
   for redrawing in @redrawings {
     var marks = redrawing.marks
     for corner, (first, second) in [(0, 1), (2, 1), (2, 3), (0, 3)] {
-      if marks[first] == :drawn or marks[second] == :drawn { marks[4 + corner] = :absent }
+      if [first, second].any(edge => not ".?".contains(marks[edge].text)) {
+        marks[4 + corner] = :absent
+      }
     }
 
     edit picture = pictures[Int(redrawing.replaced)]
     picture.kind = redrawing.kind_of.kind
     picture.pattern = marks.map(mark => mark.text).join("")
     picture.line = line_for(picture.kind, picture.pattern)
+  }
+
+  // A tile set is refused if a side names its own terrain, or one that no tile has.
+  for index in 0..pictures.size {
+    for terrain in Terrain.all {
+      is_known = pictures.any(other => other.terrain() == terrain.name)
+      edit picture = pictures[index]
+      if picture.pattern.contains(terrain.initial)
+          and (picture.terrain() == terrain.name or not is_known) {
+        picture.pattern = picture.pattern.replace(terrain.initial, "#")
+        picture.line = line_for(picture.kind, picture.pattern)
+      }
+    }
   }
 
   pictures
@@ -141,6 +166,9 @@ pub fn line_for(kind: Str, pattern: Str) -> Text {
   for i, name in ["n", "e", "s", "w", "ne", "se", "sw", "nw"] {
     if pattern[i] == '#' { sides.push(name) }
     if pattern[i] == '?' { sides.push("{name}?") }
+    for terrain in Terrain.all {
+      if pattern[i..=i] == terrain.initial { sides.push("{name}:{terrain.name}") }
+    }
   }
 
   words.insert(2, if sides.is_empty() { "middle" } else { sides.join(" ") })
@@ -149,10 +177,15 @@ pub fn line_for(kind: Str, pattern: Str) -> Text {
 
 fn Picture.terrain(self) -> Str { @kind.cut(' ').0 }
 
+fn is_named(pictures: [Picture], own: Str, other: Str) -> Bool {
+  pictures.any(picture => picture.terrain() == own and picture.pattern.contains(other[..1]))
+}
+
 // Leaves out the joins for which a tile set is refused.
 fn World.joins(self, pictures: [Picture]) -> List<Join> {
   @wished_joins.filter(join => {
     join.terrain != join.other
+      and not is_named(pictures, join.terrain.name, join.other.name)
       and [join.terrain, join.other].all(end => pictures.any(other => other.terrain() == end.name))
   })
 }
@@ -270,15 +303,20 @@ pub fn World.shape(self, pictures: [Picture], x: Int, y: Int) -> Text {
       is_covered = dx != 0
         and dy != 0
         and (@is_foreign(pictures, x, y, dx, 0) or @is_foreign(pictures, x, y, 0, dy))
-      if @is_foreign(pictures, x, y, dx, dy) and not is_covered { "#" } else { "." }
+      if is_covered or not @is_foreign(pictures, x, y, dx, dy) { return "." }
+      other = @terrain(pictures, x + dx, y + dy)
+      if is_named(pictures, @terrain(pictures, x, y), other) { "{other[..1]}" } else { "#" }
     })
     .join("")
 }
 
 fn World.is_foreign(self, pictures: [Picture], x: Int, y: Int, dx: Int, dy: Int) -> Bool {
   if not @has_cell(x + dx, y + dy) { return false }
-  own = pictures[Int(@cells[y][x].picture)].terrain()
-  other = pictures[Int(@cells[y + dy][x + dx].picture)].terrain()
+  (own, other) = (@terrain(pictures, x, y), @terrain(pictures, x + dx, y + dy))
   other != own
     and not @joins(pictures).any(join => join.terrain.name == own and join.other.name == other)
+}
+
+fn World.terrain(self, pictures: [Picture], x: Int, y: Int) -> Text {
+  pictures[Int(@cells[y][x].picture)].terrain()
 }
