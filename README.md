@@ -71,6 +71,15 @@ Plain sides still fit against the terrains that no water tile names, and `?` and
 A join or a side has to name another terrain, which some tile has. A side can't have both a name and
 a `?`, or name a terrain that its own joins.
 
+### Stand-ins
+Where no picture fits, the cell is listed with the names that it needs, as in
+`not drawn: water blocked n:sand w`. Meanwhile it gets a stand-in: a picture with its terrain, ground
+and decoration that names no terrain, and would fit if plain sides fitted against everything. A tile
+that's already such a picture stays, and so does any tile if there's none.
+
+A cell that gets a new stand-in counts as both replaced and not drawn. It's listed on every run, with
+exit code 1, until its picture is drawn, and then gets that picture.
+
 ## Levels
 A level file has all of the level's rooms. `at X Y` places a room's top left cell, with X growing to
 the right and Y downward. Rooms that touch are joined. A `!` after a code pins that tile.

@@ -1,11 +1,12 @@
 // Decides which tile belongs in each cell.
-import ./grid { Cell, Grid, Neighborhood, Position, only_terrain_matters, suits }
+import ./grid { Cell, Grid, Neighborhood, Position, can_stand_in, only_terrain_matters, suits }
 import ./shapes { Shape, Side }
 import ./tiles { Tile, TileSet, are_distinct }
 import ./variety
 
-// `not_drawn` means that the tile doesn't fit, and stays because no picture of its kind does.
-type Verdict = keep | replace(Frozen<Tile>) | not_drawn(Shape)
+// `not_drawn` is the shape that the cell needs, if no picture of its kind fits. A `new_tile` is
+// then only a stand-in.
+data Verdict { new_tile: Frozen<Tile>? = none, not_drawn: Shape? = none }
 
 pub data Outcome { grid: Grid, not_drawn: Map<Position, Shape> }
 
@@ -21,9 +22,17 @@ pub fn fix(tile_set: TileSet, grid: Grid) -> Outcome {
     if cell.is_pinned or suits(tile_set, cell.tile, grid, at) { result.grid[at] == cell }
   }
 
-  // So are tiles for which no picture of their kind would do better.
+  // Where no picture of its kind fits, so is a stand-in, and any tile if there's no stand-in.
   claim every at, cell in grid {
-    if lacks_picture(tile_set, grid, at) { result.grid[at] == cell }
+    if lacks_picture(tile_set, grid, at)
+        and (can_stand_in(tile_set, cell.tile, grid, at) or lacks_stand_in(tile_set, grid, at)) {
+      result.grid[at] == cell
+    }
+  }
+
+  // Every cell that's listed ends up with a stand-in, if there is one.
+  claim every at, _ in result.not_drawn {
+    can_stand_in(tile_set, result.grid[at].tile, grid, at) or lacks_stand_in(tile_set, grid, at)
   }
 
   // Every cell that isn't pinned now fits the corrected level, or is listed.
@@ -54,10 +63,14 @@ pub fn fix(tile_set: TileSet, grid: Grid) -> Outcome {
     result.grid[at] == cell or tile_set.has(result.grid[at].tile)
   }
 
-  // No picture that suits the cell leaves fewer sides open than its new one.
+  // No picture that suits the cell leaves fewer sides open than its new one. Nor does any stand-in,
+  // if that's what it got.
   claim every at, cell in grid {
     result.grid[at] == cell or every tile in tile_set.of_kind(cell.tile.kind) {
-      not suits(tile_set, tile, grid, at) or result.grid[at].tile.looseness() <= tile.looseness()
+      if suits(tile_set, tile, grid, at)
+          or (result.not_drawn.has(at) and can_stand_in(tile_set, tile, grid, at)) {
+        result.grid[at].tile.looseness() <= tile.looseness()
+      }
     }
   }
 
@@ -79,11 +92,9 @@ pub fn fix(tile_set: TileSet, grid: Grid) -> Outcome {
     }
 
     // This reads `grid` and never `fixed`, or one edit could ripple across the level.
-    match judge(tile_set, Neighborhood.of(tile_set, grid, at)) {
-      :keep => {}
-      :replace(tile) => fixed[at] = Cell { tile, is_pinned: false }
-      :not_drawn(shape) => not_drawn[at] = shape
-    }
+    verdict = judge(Neighborhood.of(tile_set, grid, at))
+    if verdict.new_tile is some(tile) { fixed[at] = Cell { tile, is_pinned: false } }
+    if verdict.not_drawn is some(shape) { not_drawn[at] = shape }
   }
 
   proof only_terrain_matters(tile_set, grid, fixed)
@@ -171,6 +182,12 @@ spec fn lacks_picture(tile_set: TileSet, grid: Grid, at: Position) -> Bool {
     and every tile in tile_set.of_kind(cell.tile.kind) { not suits(tile_set, tile, grid, at) }
 }
 
+spec fn lacks_stand_in(tile_set: TileSet, grid: Grid, at: Position) -> Bool {
+  grid.get(at) is some(cell) and every tile in tile_set.of_kind(cell.tile.kind) {
+    not can_stand_in(tile_set, tile, grid, at)
+  }
+}
+
 spec fn is_as_judged(
   tile_set: TileSet,
   grid: Grid,
@@ -180,36 +197,52 @@ spec fn is_as_judged(
 ) -> Bool {
   if not (Neighborhood.of(tile_set, grid, at) returns _) { return false }
   place = Neighborhood.of(tile_set, grid, at)
-  if not (judge(tile_set, place) returns _) { return false }
-  match judge(tile_set, place) {
-    :keep => now == place.cell and listed is none
-    :replace(tile) => now.tile == tile and not now.is_pinned and listed is none
-    :not_drawn(shape) => now == place.cell and listed == shape
-  }
+  if not (judge(place) returns _) { return false }
+  verdict = judge(place)
+  listed == verdict.not_drawn
+    and if verdict.new_tile is some(tile) {
+      now.tile == tile and not now.is_pinned
+    } else {
+      now == place.cell
+    }
 }
 
-fn judge(tile_set: TileSet, place: Neighborhood) -> Verdict {
+fn judge(place: Neighborhood) -> Verdict {
   spec was = place.cell.tile
-  claim (result is :keep) == (place.cell.is_pinned or was.fits(place.shape()))
-  claim if result is :replace(tile) {
-    tile_set.of_kind(was.kind).has(tile) and tile.fits(place.shape())
-  }
+  spec pictures = place.tile_set.of_kind(was.kind)
+  spec needed = place.shape()
+  spec is_settled = place.cell.is_pinned or was.fits(needed)
+  spec is_drawn = any tile in pictures { tile.fits(needed) }
 
-  claim if result is :replace(chosen) {
-    every tile in tile_set.of_kind(was.kind) {
-      not tile.fits(place.shape()) or chosen.looseness() <= tile.looseness()
+  // This is the shape that the cell's picture is chosen for.
+  spec wanted = if is_drawn { needed } else { needed.plain() }
+  claim (result.not_drawn is none) == (is_settled or is_drawn)
+  claim result.not_drawn is none or result.not_drawn == needed
+  claim (result.new_tile is none)
+    == (is_settled or was.fits(wanted) or every tile in pictures { not tile.fits(wanted) })
+  claim if result.new_tile is some(chosen) {
+    pictures.has(chosen) and chosen.fits(wanted) and every tile in pictures {
+      not tile.fits(wanted) or chosen.looseness() <= tile.looseness()
     }
   }
 
-  claim if result is :not_drawn(listed) {
-    listed == place.shape() and every tile in tile_set.of_kind(was.kind) { not tile.fits(listed) }
+  shape = place.shape()
+  if place.cell.is_pinned or place.cell.tile.fits(shape) { return Verdict {} }
+  if best_tile(place, shape) is some(tile) { return Verdict { new_tile: tile } }
+
+  plain = shape.plain()
+  stand_in = if plain == shape or place.cell.tile.fits(plain) {
+    none
+  } else {
+    best_tile(place, plain)
   }
 
-  shape = place.shape()
-  if place.cell.is_pinned or place.cell.tile.fits(shape) { return :keep }
+  Verdict { new_tile: stand_in, not_drawn: shape }
+}
 
-  choices = best_fits(tile_set.of_kind(place.cell.tile.kind), shape)
-  if choices.is_empty() { :not_drawn(shape) } else { :replace(variety.choose(choices, place)) }
+fn best_tile(place: Neighborhood, shape: Shape) -> Frozen<Tile>? {
+  choices = best_fits(place.tile_set.of_kind(place.cell.tile.kind), shape)
+  if choices.is_empty() { none } else { variety.choose(choices, place) }
 }
 
 // A picture that fits loosely is only a fallback for one that was drawn for this very shape.

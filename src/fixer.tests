@@ -68,4 +68,23 @@ test "a loose picture is placed only where no closer one fits, but is kept where
   expect fixed([".??"], with_fallback) == ".??"
 }
 
+// Sand is named, but only by a bridge's picture, so no shore is drawn for it.
+const beach_tiles =
+  "{pond_tiles}\n, sand walkable any\nb water walkable s:sand\no water blocked n se?"
+
+test "the closest stand-in is placed, but a looser one is kept where it was typed" {
+  expect fixed([",,,", "~o5"], beach_tiles) == ",,,/8o8"
+}
+
+test "a picture that fits, however loosely, comes before a stand-in" {
+  expect fixed([",,,", "~o8"], "{beach_tiles}\n? water blocked any") == ",,,/???"
+}
+
+test "a picture that names a terrain never stands in, even where that side is right" {
+  tile_text =
+    ". grass walkable any\n, sand walkable any\n~ water blocked sketch\ns water blocked n:sand s"
+  expect fixed([",,", "~s", ",,"], tile_text) == ",,/~s/,,"
+  expect fixed([",,", "~s", ",,"], "{tile_text}\np water blocked n s") == ",,/pp/,,"
+}
+
 test "an empty grid stays empty" { expect fixed([]) == "" }

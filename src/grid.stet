@@ -16,6 +16,9 @@ pub data Neighborhood { tile_set: read TileSet, at: Position, cell: Cell, around
 pub fn Neighborhood.of(tile_set: TileSet, grid: Grid, at: Position) -> Neighborhood {
   from tile_set
   claim every tile: Tile { tile.fits(result.shape()) == suits(tile_set, tile, grid, at) }
+  claim every tile: Tile {
+    tile.fits(result.shape().plain()) == can_stand_in(tile_set, tile, grid, at)
+  }
 
   around = [
     cell_beside(grid, at, :n),
@@ -95,6 +98,20 @@ pub spec fn suits(tile_set: TileSet, tile: Tile, grid: Grid, at: Position) -> Bo
   }
 }
 
+// True if the tile names no terrain, and would fit if plain sides fitted against everything.
+pub spec fn can_stand_in(tile_set: TileSet, tile: Tile, grid: Grid, at: Position) -> Bool {
+  fit = tile.fit else return false
+  grid.has(at) and every side: Side {
+    faced = terrain_faced(tile_set, grid, at, side)
+    match fit.border(side) {
+      :drawn => faced is not none
+      :against(_) => false
+      :absent => faced is none
+      :either => true
+    }
+  }
+}
+
 // This is why one pass is enough: replacing a neighbor's picture can't make a tile stop fitting.
 pub proof fn only_terrain_matters(tile_set: TileSet, first: Grid, second: Grid) {
   require every at: Position {
@@ -104,6 +121,7 @@ pub proof fn only_terrain_matters(tile_set: TileSet, first: Grid, second: Grid) 
   claim every at: Position {
     every tile: Tile {
       suits(tile_set, tile, first, at) == suits(tile_set, tile, second, at)
+        and can_stand_in(tile_set, tile, first, at) == can_stand_in(tile_set, tile, second, at)
     }
   }
 }

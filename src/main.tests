@@ -161,6 +161,71 @@ test "a side that names a terrain is used against it, and nowhere else" with sce
   with_tool(() => expect_check(tiles, level, report))
 }
 
+const beach_tiles = """
+  .. grass walkable any
+  ,, sand walkable any
+  ~~ water blocked sketch
+  w7 water blocked n w
+  w8 water blocked n
+  w9 water blocked n e
+  s8 water blocked n:sand
+  s9 water blocked n:sand e
+  L8 water blocked n +lily
+  L5 water blocked middle +lily
+  """
+
+const beach = """
+  room beach at 0 0
+  .. ,, ,, ,, ,, ,,
+  .. ~~ ~~ L5 s9 ,,
+  room pool at 10 0
+  .. ,, ..
+  .. ~~ ..
+  """
+
+test "a cell that gets a stand-in counts as both replaced and not drawn" with scenarios {
+  report = """
+    level:3: room beach, row 2, column 2: would replace ~~ with w7
+    level:3: room beach, row 2, column 2: not drawn: water blocked n:sand w
+    level:3: room beach, row 2, column 3: would replace ~~ with s8
+    level:3: room beach, row 2, column 4: would replace L5 with L8
+    level:3: room beach, row 2, column 4: not drawn: water blocked n:sand +lily
+    level:3: room beach, row 2, column 5: would replace s9 with w9
+    level:3: room beach, row 2, column 5: not drawn: water blocked n:sand e:sand
+    level:6: room pool, row 2, column 2: not drawn: water blocked n:sand e w
+    level: 4 tiles to replace, 4 not drawn
+    """
+  with_tool(() => expect_check(beach_tiles, beach, report))
+}
+
+test "a stand-in stays, and is listed on every run until its picture is drawn" with scenarios {
+  listed = """
+    level:3: room beach, row 2, column 2: not drawn: water blocked n:sand w
+    level:3: room beach, row 2, column 4: not drawn: water blocked n:sand +lily
+    level:3: room beach, row 2, column 5: not drawn: water blocked n:sand e:sand
+    level:6: room pool, row 2, column 2: not drawn: water blocked n:sand e w
+    """
+  once_drawn = """
+    level:3: room beach, row 2, column 2: would replace w7 with s7
+    level:3: room beach, row 2, column 4: not drawn: water blocked n:sand +lily
+    level:3: room beach, row 2, column 5: not drawn: water blocked n:sand e:sand
+    level:6: room pool, row 2, column 2: not drawn: water blocked n:sand e w
+    level: 1 tile to replace, 3 not drawn
+    """
+  saved = beach.replace("~~ ~~ L5 s9", "w7 s8 L8 w9")
+  with_tool(() => {
+    write_file("tiles", beach_tiles)
+    write_file("level", beach)
+    for count in [4, 0] {
+      stdout = "{listed}\nlevel: {count} tiles replaced, 4 not drawn\n"
+      expect run_command("tiles level") == CommandResult { exit_code: 1, stdout }
+      expect read_file("level") == saved
+    }
+
+    expect_check("{beach_tiles}\ns7 water blocked n:sand w", saved, once_drawn)
+  })
+}
+
 test "a tile set with a wrong join or name is refused, and no level is touched" with scenarios {
   (tiles, complaint) = each(
     (

@@ -58,54 +58,62 @@ fn findings_in(level: Level, outcome: Outcome) -> List<Finding> {
 
   var findings = List<Finding>()
   for index, spot in level.spots {
-    invariant lists(
-      findings,
-      level.spots[..index].filter(done => is_news(level, outcome, done)),
-      level,
-      outcome,
-    )
+    invariant lists(findings, news_in(level.spots[..index], level, outcome), level, outcome)
 
     was = level.grid[spot.at].tile
     now = outcome.grid[spot.at].tile
-    event = if outcome.not_drawn.get(spot.at) is some(shape) {
-      Event.not_drawn(wanted_tile(was.kind, shape))
-    } else if now.code != was.code {
-      Event.replaced(was.code, now.code)
-    } else {
-      continue
+    if now.code != was.code {
+      findings.push(Finding.of(level, spot, :replaced(was.code, now.code)))
     }
 
-    findings.push(Finding { line_number: spot.line_number, place: level.describe(spot), event })
+    if outcome.not_drawn.get(spot.at) is some(shape) {
+      findings.push(Finding.of(level, spot, :not_drawn(wanted_tile(was.kind, shape))))
+    }
   }
 
   findings
 }
 
-// True if there's one finding for each cell that's replaced or not drawn, in the order of the file.
+fn Finding.of(level: Level, spot: Spot, take event: Event) -> Finding {
+  Finding { line_number: spot.line_number, place: level.describe(spot), event }
+}
+
+// True if there's one finding for each cell that's replaced, and one for each that's not drawn, in
+// the order of the file. A cell that gets a new stand-in has both, in that order.
 spec fn lists_all(findings: [Finding], level: Level, outcome: Outcome) -> Bool {
   opaque
-  lists(findings, level.spots.filter(spot => is_news(level, outcome, spot)), level, outcome)
+  lists(findings, news_in(level.spots, level, outcome), level, outcome)
 }
 
-spec fn lists(findings: [Finding], spots: [Spot], level: Level, outcome: Outcome) -> Bool {
-  findings.size == spots.size
-    and every index, spot in spots { findings[index].is_about(spot, level, outcome) }
+spec fn lists(findings: [Finding], news: [News], level: Level, outcome: Outcome) -> Bool {
+  findings.size == news.size
+    and every index, item in news { findings[index].is_about(item, level, outcome) }
 }
 
-spec fn is_news(level: Level, outcome: Outcome, spot: Spot) -> Bool {
-  outcome.not_drawn.has(spot.at)
-    or outcome.grid.get(spot.at)?.tile.code != level.grid.get(spot.at)?.tile.code
+spec data News { spot: Spot, is_replaced: Bool }
+
+spec fn news_in(spots: [Spot], level: Level, outcome: Outcome) -> [News] {
+  decreases spots.size
+
+  spot = spots.last() else return []
+  var news = news_in(spots[..spots.size - 1], level, outcome)
+  if outcome.grid.get(spot.at)?.tile.code != level.grid.get(spot.at)?.tile.code {
+    news = news + [News { spot, is_replaced: true }]
+  }
+
+  if outcome.not_drawn.has(spot.at) { news + [News { spot, is_replaced: false }] } else { news }
 }
 
-spec fn Finding.is_about(self, spot: Spot, level: Level, outcome: Outcome) -> Bool {
+spec fn Finding.is_about(self, news: News, level: Level, outcome: Outcome) -> Bool {
+  spot = news.spot
   tile = level.grid.get(spot.at)?.tile else return false
   @line_number == spot.line_number and match @event {
-    :not_drawn(line) => outcome.not_drawn.get(spot.at) is some(shape)
+    :not_drawn(line) => not news.is_replaced
+      and outcome.not_drawn.get(spot.at) is some(shape)
       and wanted_tile(tile.kind, shape) returns _
       and line == wanted_tile(tile.kind, shape)
-    :replaced(was, now) => not outcome.not_drawn.has(spot.at)
-      and was == tile.code
-      and outcome.grid.get(spot.at)?.tile.code == now
+    :replaced(was, now) =>
+      news.is_replaced and was == tile.code and outcome.grid.get(spot.at)?.tile.code == now
   }
 }
 

@@ -22,22 +22,28 @@ test "every cell and every finding is what the model allows" (world: World) {
     was = pictures[Int(world.cells[spot.y][spot.x].picture)]
     now = pictures[Int(after.cells[spot.y][spot.x].picture)]
     shape = world.shape(pictures, spot.x, spot.y)
-    suitable = pictures.filter(other => other.kind == was.kind and other.suits(shape))
     if world.cells[spot.y][spot.x].pin == 0 or was.suits(shape) {
       expect now == was
       continue
     }
 
-    event = if suitable.is_empty() {
+    family = pictures.filter(other => other.kind == was.kind)
+    is_drawn = family.any(other => other.suits(shape))
+    suitable =
+      family.filter(other => if is_drawn { other.suits(shape) } else { other.stands_in(shape) })
+    var events = List<Event>()
+    if suitable.is_empty() or suitable.has(was) {
       expect now == was
-      Event.not_drawn(line_for(was.kind, shape))
     } else {
       expect suitable.has(now)
       expect suitable.all(other => other.pattern.count("?") >= now.pattern.count("?"))
-      Event.replaced(was.code.text, now.code.text)
+      events.push(:replaced(was.code.text, now.code.text))
     }
 
-    findings.push(Finding { line_number: spot.line_number, place: spot.place, event })
+    if not is_drawn { events.push(:not_drawn(line_for(was.kind, shape))) }
+    for event in events {
+      findings.push(Finding { line_number: spot.line_number, place: spot.place, event })
+    }
   }
 
   expect first.findings == findings

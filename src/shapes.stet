@@ -1,4 +1,5 @@
 // The edges and corners that a cell needs, and those that a picture fits.
+import arrays
 
 // North is up, and y grows downward, as the lines of a file do.
 pub table Side | dx: Int | dy: Int {
@@ -48,6 +49,14 @@ pub fn Shape.among(toward: fn(Side) -> Border) -> Shape {
 }
 
 pub fn Shape.has(self, side: Side) -> Bool { @borders[Int(side)].is_drawn() }
+
+// Returns the shape without its names. A picture that fits this names no terrain, so it can stand
+// in.
+pub fn Shape.plain(self) -> Shape {
+  Shape {
+    borders: arrays.map(@borders, border => if border.is_drawn() { :drawn } else { :absent }),
+  }
+}
 
 // Whether one of the shape's edges leads on to this side, as both of a corner's do. In the open,
 // that's true of all four sides.

@@ -194,6 +194,12 @@ pub fn Picture.suits(self, shape: Str) -> Bool {
   @pattern != "" and every i in 0..8 { @pattern[i] == '?' or @pattern[i] == shape[i] }
 }
 
+pub fn Picture.stands_in(self, shape: Str) -> Bool {
+  @pattern != "" and every i in 0..8 {
+    @pattern[i] == '?' or @pattern[i] == if shape[i] == '.' { '.' } else { '#' }
+  }
+}
+
 pub fn World.tile_text(self) -> Text {
   pictures = @pictures()
   var lines = pictures.map(picture => "{picture.code.text} {picture.line}\n")
