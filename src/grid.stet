@@ -48,8 +48,9 @@ fn Cell.border_toward(self, neighbor: Cell?, tile_set: TileSet) -> Border {
   if tile_set.names(own, faced) { :against(faced) } else { :drawn }
 }
 
-// Whether the neighbor to the north, east, south or west may keep its tile. Three of its own
-// neighbors can't be seen from here, so this tries all eight ways for them to be foreign or not.
+// Whether the neighbor to the north, east, south or west may keep its tile, if only as a stand-in.
+// Three of its own neighbors can't be seen from here, so this tries all eight ways for them to be
+// foreign or not.
 pub fn Neighborhood.may_keep(self, side: Side) -> Bool {
   require side is :n | :e | :s | :w
   claim never panics
@@ -59,23 +60,38 @@ pub fn Neighborhood.may_keep(self, side: Side) -> Bool {
   if neighbor.is_pinned { return true }
   fit = neighbor.tile.fit else return false
   for unseen in 0..8 {
-    shape = Shape.among(onward => {
-      (dx, dy) = (side.dx + onward.dx, side.dy + onward.dy)
-      if dx.abs() < 2 and dy.abs() < 2 {
-        return neighbor.border_toward(@cell_at(dx, dy), @tile_set)
-      }
-
-      across = if dx.abs() == 2 { dy } else { dx }
-      if ((unseen >> (across + 1)) & 1) == 0 { return :absent }
-
-      // What can't be seen may be the very terrain that the picture names.
+    // What can't be seen may be the very terrain that the picture was drawn for.
+    shape = @shape_beside(neighbor, side, unseen, onward => {
       if fit.border(onward).is_drawn() { fit.border(onward) } else { :drawn }
     })
 
     if fit.accepts(shape) { return true }
+    if not fit.accepts(shape.plain()) { continue }
+
+    // Or it may be one that nothing was drawn for, which leaves a stand-in where it is.
+    undrawn = @shape_beside(neighbor, side, unseen, _ => :against(""))
+    if not @tile_set.of_kind(neighbor.tile.kind).any(tile => tile.fits(undrawn)) { return true }
   }
 
   false
+}
+
+// Returns the shape of the neighbor on `side`. Each bit of `unseen` says whether one of the three
+// cells beyond it is foreign, and `guess` gives the border that it then calls for.
+fn Neighborhood.shape_beside(
+  self,
+  neighbor: Cell,
+  side: Side,
+  unseen: Int,
+  guess: fn(Side) -> Border,
+) -> Shape {
+  Shape.among(onward => {
+    (dx, dy) = (side.dx + onward.dx, side.dy + onward.dy)
+    if dx.abs() < 2 and dy.abs() < 2 { return neighbor.border_toward(@cell_at(dx, dy), @tile_set) }
+
+    across = if dx.abs() == 2 { dy } else { dx }
+    if ((unseen >> (across + 1)) & 1) == 1 { guess(onward) } else { :absent }
+  })
 }
 
 fn Neighborhood.cell_at(self, dx: Int, dy: Int) -> Cell? {

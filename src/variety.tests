@@ -289,3 +289,32 @@ test "three pictures that name a terrain never repeat along it" {
   shore = drawn(fixer.fix(tile_set, grid_of(tile_set, rows.map(row => row[..]))).grid)[301..]
   expect not has_repeat(shore) and not shore.contains("~")
 }
+
+// Once a lily names sand, these pictures are only stand-ins along a beach.
+fn beach_fixed(rows: [Str], letters: Str, shape: Str, more: Str = "") -> Text {
+  tile_text = "{tile_text_of(letters, shape)}, sand walkable any\nL water blocked n:sand +lily\n"
+  tile_set = tiles.parse(tile_text + more)
+  drawn(fixer.fix(tile_set, grid_of(tile_set, rows)).grid).cut('/').1 else ""
+}
+
+test "stand-ins are varied just as pictures that fit are, beside finished ones too" {
+  letters = each("ab", "abc", "abcd")
+  shape = each("n", "n e? w?")
+  shore = each("~~~~~~", "a~a~b~", "a~~b~~", "ab~~~~").repeat(20)
+  for land in [",".repeat(120), ",,.,.".repeat(24)] {
+    expect beach_fixed([land, shore], letters, shape)
+      == fixed([".".repeat(120), shore], letters, shape)[1]
+  }
+}
+
+test "a plain picture isn't avoided where a new beach is sure to replace it" {
+  land = ".,".repeat(60)
+  expect beach_fixed([land, "~a".repeat(60)], "abc", "n", "s water blocked n:sand")
+    == beach_fixed([land, "~~".repeat(60)], "abc", "n", "s water blocked n:sand")
+}
+
+test "a stand-in is avoided if it stays only because of what lies beyond it" {
+  more = "s water blocked n:sand\nt water blocked n:sand e"
+  expect beach_fixed([".., ".repeat(60), " ~a,".repeat(60)], "ab", "n e?", more)
+    == " ba,".repeat(60)
+}
