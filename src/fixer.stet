@@ -144,8 +144,8 @@ pub proof fn a_fresh_sketch_never_repeats(tile_set: TileSet, grid: Grid, at: Pos
   require side is :e | :s and grid.has(at) and grid.has(at.step(side))
 
   spec kind = grid[at].tile.kind
-  spec shape = Neighborhood.of(tile_set, grid, at).shape()
-  spec next_shape = Neighborhood.of(tile_set, grid, at.step(side)).shape()
+  spec shape = Neighborhood.of(tile_set, grid, at).shape
+  spec next_shape = Neighborhood.of(tile_set, grid, at.step(side)).shape
 
   require every _, cell in grid {
     tile_set.has(cell.tile)
@@ -210,7 +210,7 @@ spec fn is_as_judged(
 fn judge(place: Neighborhood) -> Verdict {
   spec was = place.cell.tile
   spec pictures = place.tile_set.of_kind(was.kind)
-  spec needed = place.shape()
+  spec needed = place.shape
   spec is_settled = place.cell.is_pinned or was.fits(needed)
   spec is_drawn = any tile in pictures { tile.fits(needed) }
 
@@ -226,12 +226,12 @@ fn judge(place: Neighborhood) -> Verdict {
     }
   }
 
-  shape = place.shape()
+  shape = place.shape
   if place.cell.is_pinned or place.cell.tile.fits(shape) { return Verdict {} }
   if best_tile(place, shape) is some(tile) { return Verdict { new_tile: tile } }
 
   plain = shape.plain()
-  stand_in = if plain == shape or place.cell.tile.fits(plain) {
+  stand_in = if shape.names.is_empty() or place.cell.tile.fits(plain) {
     none
   } else {
     best_tile(place, plain)

@@ -10,14 +10,20 @@ pub type Grid = Map<Position, Cell>
 pub fn Position.step(self, side: Side) -> Position { Position { x: @x + side.dx, y: @y + side.dy } }
 
 // All that a decision about a cell may look at. `around` has the cell on each Side, or none where
-// the level ends.
-pub data Neighborhood { tile_set: read TileSet, at: Position, cell: Cell, around: [Cell?; 8] }
+// the level ends, and `shape` is what the cell needs among them.
+pub data Neighborhood {
+  tile_set: read TileSet,
+  at: Position,
+  cell: Cell,
+  around: [Cell?; 8],
+  shape: Shape,
+}
 
 pub fn Neighborhood.of(tile_set: TileSet, grid: Grid, at: Position) -> Neighborhood {
   from tile_set
-  claim every tile: Tile { tile.fits(result.shape()) == suits(tile_set, tile, grid, at) }
+  claim every tile: Tile { tile.fits(result.shape) == suits(tile_set, tile, grid, at) }
   claim every tile: Tile {
-    tile.fits(result.shape().plain()) == can_stand_in(tile_set, tile, grid, at)
+    tile.fits(result.shape.plain()) == can_stand_in(tile_set, tile, grid, at)
   }
 
   around = [
@@ -31,21 +37,28 @@ pub fn Neighborhood.of(tile_set: TileSet, grid: Grid, at: Position) -> Neighborh
     cell_beside(grid, at, :nw),
   ]
 
-  Neighborhood { tile_set, at, cell: grid[at], around }
+  cell = grid[at]
+  var shape = Shape.among(side => cell.borders_on(around[Int(side)], tile_set))
+  if tile_set.has_names() {
+    shape = shape.with_names(side => cell.name_for(around[Int(side)], tile_set))
+  }
+
+  Neighborhood { tile_set, at, cell, around, shape }
 }
 
 fn cell_beside(grid: Grid, at: Position, side: Side) -> Cell? { grid.get(at.step(side)) }
 
 // Where the level ends, the cell's own terrain is taken to go on.
-pub fn Neighborhood.shape(self) -> Shape {
-  Shape.among(side => @cell.border_toward(@around[Int(side)], @tile_set))
+fn Cell.borders_on(self, neighbor: Cell?, tile_set: TileSet) -> Bool {
+  other = neighbor else return false
+  (own, faced) = (@tile.kind.terrain[..], other.tile.kind.terrain[..])
+  faced != own and not tile_set.joins(own, faced)
 }
 
-fn Cell.border_toward(self, neighbor: Cell?, tile_set: TileSet) -> Border {
-  other = neighbor else return :absent
-  (own, faced) = (@tile.kind.terrain[..], other.tile.kind.terrain[..])
-  if faced == own or tile_set.joins(own, faced) { return :absent }
-  if tile_set.names(own, faced) { :against(faced) } else { :drawn }
+// Returns the neighbor's terrain, if this cell needs a side that names it.
+fn Cell.name_for(self, neighbor: Cell?, tile_set: TileSet) -> Text? {
+  faced = (try neighbor).tile.kind.terrain
+  if tile_set.names(@tile.kind.terrain, faced) { faced } else { none }
 }
 
 // Whether the neighbor to the north, east, south or west may keep its tile, if only as a stand-in.
@@ -60,37 +73,40 @@ pub fn Neighborhood.may_keep(self, side: Side) -> Bool {
   if neighbor.is_pinned { return true }
   fit = neighbor.tile.fit else return false
   for unseen in 0..8 {
-    // What can't be seen may be the very terrain that the picture was drawn for.
-    shape = @shape_beside(neighbor, side, unseen, onward => {
-      if fit.border(onward).is_drawn() { fit.border(onward) } else { :drawn }
+    plain = Shape.among(onward => {
+      (dx, dy) = (side.dx + onward.dx, side.dy + onward.dy)
+      if dx.abs() == 2 { return ((unseen >> (dy + 1)) & 1) == 1 }
+      if dy.abs() == 2 { return ((unseen >> (dx + 1)) & 1) == 1 }
+      neighbor.borders_on(@cell_at(dx, dy), @tile_set)
     })
 
-    if fit.accepts(shape) { return true }
-    if not fit.accepts(shape.plain()) { continue }
+    // What can't be seen may be the very terrain that the picture was drawn for.
+    if fit.accepts(@named_beside(neighbor, side, plain, onward => fit.names.on(onward))) {
+      return true
+    }
+
+    if not fit.accepts(plain) { continue }
 
     // Or it may be one that nothing was drawn for, which leaves a stand-in where it is.
-    undrawn = @shape_beside(neighbor, side, unseen, _ => :against(""))
+    undrawn = @named_beside(neighbor, side, plain, _ => "")
     if not @tile_set.of_kind(neighbor.tile.kind).any(tile => tile.fits(undrawn)) { return true }
   }
 
   false
 }
 
-// Returns the shape of the neighbor on `side`. Each bit of `unseen` says whether one of the three
-// cells beyond it is foreign, and `guess` gives the border that it then calls for.
-fn Neighborhood.shape_beside(
+// Puts the names on the shape of the neighbor on `side`. `guess` gives those that can't be seen.
+fn Neighborhood.named_beside(
   self,
   neighbor: Cell,
   side: Side,
-  unseen: Int,
-  guess: fn(Side) -> Border,
+  plain: Shape,
+  guess: fn(Side) -> Text?,
 ) -> Shape {
-  Shape.among(onward => {
+  plain.with_names(onward => {
     (dx, dy) = (side.dx + onward.dx, side.dy + onward.dy)
-    if dx.abs() < 2 and dy.abs() < 2 { return neighbor.border_toward(@cell_at(dx, dy), @tile_set) }
-
-    across = if dx.abs() == 2 { dy } else { dx }
-    if ((unseen >> (across + 1)) & 1) == 1 { guess(onward) } else { :absent }
+    if dx.abs() == 2 or dy.abs() == 2 { return guess(onward) }
+    neighbor.name_for(@cell_at(dx, dy), @tile_set)
   })
 }
 
@@ -105,12 +121,13 @@ pub spec fn suits(tile_set: TileSet, tile: Tile, grid: Grid, at: Position) -> Bo
   fit = tile.fit else return false
   every side: Side {
     faced = terrain_faced(tile_set, grid, at, side)
-    match fit.border(side) {
-      :drawn => faced is some(other) and not tile_set.names(own, other)
-      :against(name) => faced == name and tile_set.names(own, name)
-      :absent => faced is none
-      :either => true
-    }
+    needs_name = faced is some(other) and tile_set.names(own, other)
+    agrees(fit.border(side), faced is not none)
+      and if fit.names.on(side) is some(name) {
+        needs_name and faced == name
+      } else {
+        not needs_name or fit.border(side) == :either
+      }
   }
 }
 
@@ -118,13 +135,8 @@ pub spec fn suits(tile_set: TileSet, tile: Tile, grid: Grid, at: Position) -> Bo
 pub spec fn can_stand_in(tile_set: TileSet, tile: Tile, grid: Grid, at: Position) -> Bool {
   fit = tile.fit else return false
   grid.has(at) and every side: Side {
-    faced = terrain_faced(tile_set, grid, at, side)
-    match fit.border(side) {
-      :drawn => faced is not none
-      :against(_) => false
-      :absent => faced is none
-      :either => true
-    }
+    fit.names.on(side) is none
+      and agrees(fit.border(side), terrain_faced(tile_set, grid, at, side) is not none)
   }
 }
 
@@ -140,6 +152,10 @@ pub proof fn only_terrain_matters(tile_set: TileSet, first: Grid, second: Grid) 
         and can_stand_in(tile_set, tile, first, at) == can_stand_in(tile_set, tile, second, at)
     }
   }
+}
+
+spec fn agrees(border: Border, is_needed: Bool) -> Bool {
+  border != if is_needed { :absent } else { :drawn }
 }
 
 // Returns the terrain across a cell's edge or inner corner, or none if this side has neither.

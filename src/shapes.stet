@@ -24,39 +24,49 @@ pub table adjoining_edges(side: Side) -> (Side, Side)? {
   else => none
 }
 
-// What a picture shows on a side, or a cell needs there. `drawn` is a plain edge or inner corner,
-// and `against` is one for a single terrain. With `either`, a picture looks right whatever lies
-// there.
-pub type Border = drawn | against(Text) | absent | either
+// The terrain that's named on each Side. Most shapes name none, and then need no memory for it.
+pub data Names { by_side: Frozen<[Text?; 8]>? = none }
 
-pub fn Border.is_drawn(self) -> Bool { self is :drawn | :against(_) }
+pub fn Names.of(take by_side: [Text?; 8]) -> Names {
+  if by_side.all(name => name is none) { Names {} } else { Names { by_side: Frozen.of(by_side) } }
+}
 
-// The Border that a cell needs on each Side, which is never `either`.
-pub data Shape { borders: [Border; 8] }
+pub fn Names.is_empty(self) -> Bool { @by_side is none }
 
-// `toward` says which border the neighbor on a side calls for. An edge covers the corners at its
-// ends, which leaves 47 shapes of the 256 arrangements of neighbors, if no terrain is named.
-pub fn Shape.among(toward: fn(Side) -> Border) -> Shape {
-  n = toward(:n)
-  e = toward(:e)
-  s = toward(:s)
-  w = toward(:w)
-  ne = if n.is_drawn() or e.is_drawn() { Border.absent } else { toward(:ne) }
-  se = if s.is_drawn() or e.is_drawn() { Border.absent } else { toward(:se) }
-  sw = if s.is_drawn() or w.is_drawn() { Border.absent } else { toward(:sw) }
-  nw = if n.is_drawn() or w.is_drawn() { Border.absent } else { toward(:nw) }
+pub fn Names.on(self, side: Side) -> read Text? { (try @by_side).value[Int(side)] }
+
+pub spec fn Names.listed(self) -> [Text?; 8] {
+  if @by_side is some(names) { names.value } else { [none; 8] }
+}
+
+// For each Side, whether a cell needs an edge or an inner corner there. `names` has the terrain
+// across each of those that a plain side doesn't fit.
+pub data Shape { borders: [Bool; 8], names: Names = Names {} }
+
+// `is_foreign` says whether the neighbor on a side has another terrain. An edge covers the corners
+// at its ends, which leaves 47 shapes of the 256 arrangements of neighbors.
+pub inline fn Shape.among(is_foreign: fn(Side) -> Bool) -> Shape {
+  n = is_foreign(:n)
+  e = is_foreign(:e)
+  s = is_foreign(:s)
+  w = is_foreign(:w)
+  ne = is_foreign(:ne) and not n and not e
+  se = is_foreign(:se) and not s and not e
+  sw = is_foreign(:sw) and not s and not w
+  nw = is_foreign(:nw) and not n and not w
   Shape { borders: [n, e, s, w, ne, se, sw, nw] }
 }
 
-pub fn Shape.has(self, side: Side) -> Bool { @borders[Int(side)].is_drawn() }
+pub fn Shape.has(self, side: Side) -> Bool { @borders[Int(side)] }
 
-// Returns the shape without its names. A picture that fits this names no terrain, so it can stand
-// in.
-pub fn Shape.plain(self) -> Shape {
-  Shape {
-    borders: arrays.map(@borders, border => if border.is_drawn() { :drawn } else { :absent }),
-  }
+// Returns the same edges and corners, each with the name that `name_on` gives it, if any.
+pub fn Shape.with_names(self, name_on: fn(Side) -> Text?) -> Shape {
+  by_side = arrays.map(Side.all, side => if @has(side) { name_on(side) } else { none })
+  Shape { borders: @borders, names: Names.of(by_side) }
 }
+
+// Returns the shape without its names. The pictures that fit this are its stand-ins.
+pub fn Shape.plain(self) -> Shape { Shape { borders: @borders } }
 
 // Whether one of the shape's edges leads on to this side, as both of a corner's do. In the open,
 // that's true of all four sides.
@@ -73,17 +83,30 @@ pub fn Shape.runs_toward(self, side: Side) -> Bool {
 // Spells the shape as a tile set does, so that an artist can copy it there.
 pub fn Shape.spelling(self) -> Text {
   words = Side.all.filter(side => @has(side)).map(side => {
-    if @borders[Int(side)] is :against(terrain) { "{side.name}:{terrain}" } else { "{side.name}" }
+    if @names.on(side) is some(terrain) { "{side.name}:{terrain}" } else { "{side.name}" }
   })
 
   if words.is_empty() { "middle" } else { words.join(" ") }
 }
 
-// The shapes that a picture fits, as a Border for each Side.
-pub data Fit { borders: [Border; 8] }
+// Whether a picture has a border on a side. With `either`, it looks right both ways.
+pub type Border = drawn | absent | either
 
-pub fn Fit.border(self, side: Side) -> read Border { @borders[Int(side)] }
+// The shapes that a picture fits, as a Border for each Side. `names` has the terrain of each border
+// that was drawn for just one.
+pub data Fit { borders: [Border; 8], names: Names = Names {} }
 
-pub fn Fit.accepts(self, shape: Shape) -> Bool {
-  Side.all.all(side => @border(side) is :either or @border(side) == shape.borders[Int(side)])
+pub fn Fit.border(self, side: Side) -> Border { @borders[Int(side)] }
+
+// Every picture of a kind is tried for each cell, and few get as far as the names.
+pub inline fn Fit.accepts(self, shape: Shape) -> Bool {
+  Side.all.all(side => @border(side) == :either or (@border(side) == :drawn) == shape.has(side))
+    and ((@names.is_empty() and shape.names.is_empty()) or @accepts_names(shape))
+}
+
+fn Fit.accepts_names(self, shape: Shape) -> Bool {
+  Side.all.all(side => {
+    name = @names.on(side) else return @border(side) == :either or shape.names.on(side) is none
+    shape.names.on(side) == name
+  })
 }

@@ -1,6 +1,4 @@
-fn shape_among(foreign: [Side]) -> Shape {
-  Shape.among(side => if foreign.has(side) { :drawn } else { :absent })
-}
+fn shape_among(foreign: [Side]) -> Shape { Shape.among(side => foreign.has(side)) }
 
 test "a foreign neighbor makes an edge or an inner corner" {
   expect shape_among([]).spelling() == "middle"
@@ -16,7 +14,7 @@ test "an edge covers the corners at its ends" {
 test "the 256 arrangements of neighbors make 47 shapes" {
   var spellings = Set<Text>()
   for bits in 0..256 {
-    spellings.add(shape_among(Side.all.filter(side => ((bits >> Int(side)) & 1) == 1)).spelling())
+    spellings.add(Shape.among(side => ((bits >> Int(side)) & 1) == 1).spelling())
   }
 
   expect spellings.size == 47

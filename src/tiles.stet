@@ -1,7 +1,7 @@
 // A tile set, which has a line for each tile: CODE TERRAIN walkable|blocked SHAPE... [+DECORATION]
 // Among them may be joins: TERRAIN joins TERRAIN
 import ./lines { Line, is_word, line_count, words_on }
-import ./shapes { Border, Fit, Shape, Side, adjoining_edges }
+import ./shapes { Border, Fit, Names, Shape, Side, adjoining_edges }
 
 // In a level, this word begins a room, and this mark after a code pins the tile.
 pub const room_keyword = "room"
@@ -15,13 +15,12 @@ pub data Kind { terrain: Text, ground: Ground, decoration: Text? }
 // A sketch tile has no `fit`. It suits no place, so it's always replaced.
 pub data Tile { code: Text, kind: Kind, fit: Fit? }
 
-pub fn Tile.fits(self, shape: Shape) -> Bool { @fit is some(fit) and fit.accepts(shape) }
+pub inline fn Tile.fits(self, shape: Shape) -> Bool { @fit is some(fit) and fit.accepts(shape) }
 
 // Returns the terrains that the tile's sides name.
-fn Tile.names(self) -> List<Text> {
-  fit = @fit else return []
-  fit.borders.filter_map(border => if border is :against(terrain) { copy terrain } else { none })
-}
+fn Tile.names(self) -> List<Text> { Side.all.filter_map(side => @name_on(side)) }
+
+pub fn Tile.name_on(self, side: Side) -> Text? { (try @fit).names.on(side) }
 
 // Counts the sides that the tile leaves open. The fewer, the more exactly it was drawn for a place.
 pub fn Tile.looseness(self) -> Int {
@@ -80,13 +79,15 @@ pub fn TileSet.of_kind(self, kind: Kind) -> [Frozen<Tile>] {
 
 // Whether cells of `terrain` take those of `other` for their own.
 pub fn TileSet.joins(self, terrain: Str, other: Str) -> Bool {
-  @joined.get(terrain) is some(others) and others.has(other)
+  not @joined.is_empty() and @joined.get(terrain) is some(others) and others.has(other)
 }
 
 // Whether any tile of `terrain`, whatever its ground or decoration, has a side that names `other`.
 pub fn TileSet.names(self, terrain: Str, other: Str) -> Bool {
   @named.get(terrain) is some(others) and others.has(other)
 }
+
+pub fn TileSet.has_names(self) -> Bool { not @named.is_empty() }
 
 fn TileSet.add_join(edit self, terrain: Str, other: Str) {
   @joined.get_or_insert(terrain, Set()).add(other)
@@ -95,7 +96,8 @@ fn TileSet.add_join(edit self, terrain: Str, other: Str) {
 fn TileSet.add(edit self, take tile: Tile) {
   proved require is_code(tile.code) and not @by_code.has(tile.code)
 
-  for name in tile.names() { @named.get_or_insert(tile.kind.terrain, Set()).add(name) }
+  names = tile.names()
+  if not names.is_empty() { @named.get_or_insert(tile.kind.terrain, Set()).extend(names) }
   shared_tile = Frozen.of(tile)
   @by_code[shared_tile.code] = shared_tile
   @by_kind.get_or_insert(shared_tile.kind, []).push(shared_tile)
@@ -202,31 +204,29 @@ spec fn Tile.is_written_as(self, words: [[u8]]) -> Bool {
 spec fn is_spelled(fit: Fit?, words: [[u8]]) -> Bool {
   if words == ["sketch".bytes] { return fit is none }
   sides = fit else return false
-  if words == ["middle".bytes] {
-    return every side: Side { sides.border(side) is :absent }
-  }
-
-  if words == ["any".bytes] {
-    return every side: Side { sides.border(side) is :either }
-  }
-
-  has_sides(sides, words)
+  if words == ["middle".bytes] { return sides == Fit { borders: [:absent; 8] } }
+  if words == ["any".bytes] { return sides == Fit { borders: [:either; 8] } }
+  has_sides(sides.borders, sides.names.listed(), words)
 }
 
-// True if each border is among the words, and each word is one of the borders.
-spec fn has_sides(fit: Fit, words: [[u8]]) -> Bool {
+// True if each side that has a border or a name is among the words, and each word is such a side.
+spec fn has_sides(borders: [Border; 8], names: [Text?; 8], words: [[u8]]) -> Bool {
   (every side: Side {
-    fit.border(side) is :absent or any word in words { spells(word, side, fit.border(side)) }
+    (borders[Int(side)] == :absent and names[Int(side)] is none)
+      or any word in words { spells(word, side, borders[Int(side)], names[Int(side)]) }
   })
     and every word in words {
-      any side: Side { spells(word, side, fit.border(side)) }
+      any side: Side { spells(word, side, borders[Int(side)], names[Int(side)]) }
     }
 }
 
-spec fn spells(word: [u8], side: Side, border: Border) -> Bool {
+spec fn spells(word: [u8], side: Side, border: Border, name: Text?) -> Bool {
+  if name is some(terrain) {
+    return border == :drawn and word == side.name.bytes + [':'] + terrain.bytes
+  }
+
   match border {
     :drawn => word == side.name.bytes
-    :against(terrain) => word == side.name.bytes + [':'] + terrain.bytes
     :either => word == side.name.bytes + ['?']
     :absent => false
   }
@@ -278,37 +278,41 @@ fn parse_fit(line: Line, words: [Str]) -> Fit? {
 }
 
 fn parse_sides(line: Line, words: [Str]) -> Fit {
-  claim if succeeds { has_sides(result, words.map(word => word.bytes)) }
+  claim if succeeds {
+    has_sides(result.borders, result.names.listed(), words.map(word => word.bytes))
+  }
 
-  var fit = Fit { borders: [Border.absent; 8] }
+  var fit = Fit { borders: [Border.absent; 8] }, names: [Text?; 8] = [none; 8]
   for index, word in words {
-    invariant has_sides(fit, words[..index].map(done => done.bytes))
+    invariant has_sides(fit.borders, names, words[..index].map(done => done.bytes))
 
-    (side, border) = parse_side(line, word)
+    (side, border, name) = parse_side(line, word)
     if fit.border(side) != :absent { fail line.mistake("the side '{side.name}' is named twice") }
     fit.borders[Int(side)] = border
+    names[Int(side)] = name
   }
 
   for corner in Side.all {
     (first, second) = adjoining_edges(corner) else continue
-    is_covered = fit.border(first).is_drawn() or fit.border(second).is_drawn()
+    is_covered = fit.border(first) == :drawn or fit.border(second) == :drawn
     if is_covered and fit.border(corner) != :absent {
       fail line.mistake("an edge already covers the corner '{corner.name}', so leave that out")
     }
   }
 
-  fit
+  Fit { borders: fit.borders, names: Names.of(names) }
 }
 
-fn parse_side(line: Line, word: Str) -> (Side, Border) {
-  claim if succeeds { spells(word, result.0, result.1) }
+// Returns a side, its border and the terrain that it names, if any.
+fn parse_side(line: Line, word: Str) -> (Side, Border, Text?) {
+  claim if succeeds { spells(word, result.0, result.1, result.2) }
 
   (head, name) = word.cut(':')
   side = Side.from_name(head.trim_suffix("?")) else fail line.mistake(
-    "expected sides such as 'n se w?', or just 'middle', 'any' or 'sketch', " + "but found '{word}'"
+    "expected sides such as 'n se w?', or just 'middle', 'any' or 'sketch', but found '{word}'"
   )
 
-  terrain = name else return (side, if head.ends_with("?") { :either } else { :drawn })
+  terrain = name else return (side, if head.ends_with("?") { :either } else { :drawn }, none)
   if terrain.is_empty() {
     fail line.mistake("expected a terrain's name after '{word}'")
   }
@@ -317,5 +321,5 @@ fn parse_side(line: Line, word: Str) -> (Side, Border) {
     fail line.mistake("a side can't have both a name and a '?', as '{word}' does")
   }
 
-  (side, :against(terrain))
+  (side, :drawn, copy terrain)
 }

@@ -84,16 +84,8 @@ test "a side may name a terrain that comes later, or that joins the tile's own" 
     "a water blocked w:a:b?c n? se:sand\nb a:b?c blocked any\nc sand blocked sketch\nsand joins water"
   )
   expect tile_set.find("a")?.fit == Fit {
-    borders: [
-      :either,
-      :absent,
-      :absent,
-      :against("a:b?c"),
-      :absent,
-      :against("sand"),
-      :absent,
-      :absent,
-    ],
+    borders: [:either, :absent, :absent, :drawn, :absent, :drawn, :absent, :absent],
+    names: Names.of([none, none, none, "a:b?c", none, "sand", none, none]),
   }
 
   expect tile_set.names("water", "sand") and not tile_set.names("sand", "water")

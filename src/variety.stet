@@ -16,10 +16,10 @@ pub fn choose(choices: [Frozen<Tile>], place: Neighborhood) -> Frozen<Tile> {
   // A picture that's next door along the edge, or anywhere in the open, is only taken if all are.
   claim not is_along(place, result) or every tile in choices { is_along(place, tile) }
   claim if every tile in choices { not is_beside(place, tile) } {
-    result == choices[Plan.of(choices, place.shape()).choice(place.at)]
+    result == choices[Plan.of(choices, place.shape).choice(place.at)]
   }
 
-  plan = Plan.of(choices, place.shape())
+  plan = Plan.of(choices, place.shape)
   planned = plan.choice(place.at)
   (times_along, times) = times_beside(place, choices[planned])
   if times == 0 { return choices[planned] }
@@ -69,7 +69,7 @@ pub spec fn is_beside(place: Neighborhood, tile: Tile) -> Bool {
 }
 
 spec fn is_along(place: Neighborhood, tile: Tile) -> Bool {
-  any side in edges { place.shape().runs_toward(side) and holds(place, side, tile) }
+  any side in edges { place.shape.runs_toward(side) and holds(place, side, tile) }
 }
 
 // A picture that's about to be replaced, such as a shore that the pond has outgrown, can't repeat.
@@ -83,17 +83,14 @@ fn times_beside(place: Neighborhood, tile: Tile) -> (Int, Int) {
   claim (result.0 > 0) == is_along(place, tile) and (result.1 > 0) == is_beside(place, tile)
 
   sides = edges.filter(side => holds(place, side, tile))
-  (sides.count(side => place.shape().runs_toward(side)), sides.size)
+  (sides.count(side => place.shape.runs_toward(side)), sides.size)
 }
 
 // A north shore can repeat to its east and west, but not above or below itself. No picture can
 // repeat in another terrain.
 fn can_repeat(choices: [Frozen<Tile>], shape: Shape, side: Side) -> Bool {
   axis = if side is :n | :s { [Side.n, :s] } else { [Side.e, :w] }
-  not shape.has(side)
-    and choices.any(
-      tile => not axis.any(end => tile.fit is some(fit) and fit.border(end).is_drawn())
-    )
+  not shape.has(side) and choices.any(tile => axis.all(end => tile.fit?.border(end) != :drawn))
 }
 
 // `count` is the number of pictures, and `rivals` are the sides on which they could repeat. A loose
@@ -102,7 +99,7 @@ data Plan { count: Int, rivals: List<Side>, shape: Shape }
 
 fn Plan.of(choices: [Frozen<Tile>], shape: Shape) -> Plan {
   rivals = edges.filter(side => can_repeat(choices, shape, side))
-  Plan { count: choices.size, rivals, shape }
+  Plan { count: choices.size, rivals, shape: shape.plain() }
 }
 
 // Think of a chessboard. The light squares roll a die, and each dark square takes the picture that

@@ -10,19 +10,18 @@ pub proof fn neighbors_differ(
   spec back = if side == :e { Side.w } else { Side.n }
 
   require side is :e | :s and second.at == first.at.step(side)
-  require not first.shape().has(side) and not second.shape().has(back)
-  require tiles.are_distinct(choices)
-    and are_enough(choices.size, first.shape(), second.shape(), side)
+  require not first.shape.has(side) and not second.shape.has(back)
+  require tiles.are_distinct(choices) and are_enough(choices.size, first.shape, second.shape, side)
   require every tile in choices {
-    tile.fits(first.shape())
-      and tile.fits(second.shape())
+    tile.fits(first.shape)
+      and tile.fits(second.shape)
       and not is_beside(first, tile)
       and not is_beside(second, tile)
   }
 
   claim choose(choices, first).code != choose(choices, second).code
 
-  (plan, next_plan) = (Plan.of(choices, first.shape()), Plan.of(choices, second.shape()))
+  (plan, next_plan) = (Plan.of(choices, first.shape), Plan.of(choices, second.shape))
   prove plan.shape.runs_toward(side) and next_plan.shape.runs_toward(back)
   prove plan.rivals.has(side) and next_plan.rivals.has(back)
   prove plan.count > plan.rivals.count(rival => plan.shape.runs_toward(rival))
