@@ -54,6 +54,13 @@ pub fn fix(tile_set: TileSet, grid: Grid) -> Outcome {
     every tile: Tile { tile.fits(shape) == suits(tile_set, tile, result.grid, at) }
   }
 
+  // An edge that names a terrain is never put against another, and is only left there if it's
+  // pinned or listed.
+  claim every at, cell in result.grid {
+    not is_against_another(cell.tile, result.grid, at)
+      or (cell == grid[at] and (cell.is_pinned or result.not_drawn.has(at)))
+  }
+
   // Any new tile comes from the tile set.
   claim every at, cell in grid {
     result.grid[at] == cell or tile_set.of_kind(cell.tile.kind).has(result.grid[at].tile)
@@ -120,7 +127,11 @@ pub proof fn an_edit_stays_local(
   if before.has(far) {
     prove is_as_judged(tile_set, before, far, first.grid[far], first.not_drawn.get(far))
     prove is_as_judged(tile_set, after, far, second.grid[far], second.not_drawn.get(far))
-    prove identical(Neighborhood.of(tile_set, before, far), Neighborhood.of(tile_set, after, far))
+    (was, now) = (Neighborhood.of(tile_set, before, far), Neighborhood.of(tile_set, after, far))
+    prove was.cell == now.cell and was.around == now.around
+    prove was.shape.borders == now.shape.borders
+    prove was.shape == now.shape
+    prove identical(was, now)
   }
 }
 
@@ -175,6 +186,15 @@ pub proof fn a_fresh_sketch_never_repeats(tile_set: TileSet, grid: Grid, at: Pos
   variety.neighbors_differ(choices, first, second, side)
   prove outcome.grid[at].tile == variety.choose(choices, first)
   prove outcome.grid[next].tile == variety.choose(choices, second)
+}
+
+spec fn is_against_another(tile: Tile, grid: Grid, at: Position) -> Bool {
+  any side: Side {
+    tile.name_on(side) is some(name)
+      and not (Int.of(at.x + side.dx) is some(x)
+        and Int.of(at.y + side.dy) is some(y)
+        and grid.get(Position { x, y })?.tile.kind.terrain == name)
+  }
 }
 
 spec fn lacks_picture(tile_set: TileSet, grid: Grid, at: Position) -> Bool {

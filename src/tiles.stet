@@ -49,6 +49,25 @@ pub type TileSet {
 
   claim every _, family in @by_kind { are_distinct(family) }
 
+  // `named` has just the terrains that the tiles' sides name.
+  claim every _, tile in @by_code {
+    every other: Text {
+      if tile.has_name(other) {
+        @named.get(tile.kind.terrain) is some(others) and others.has(other)
+      }
+    }
+  }
+
+  claim every terrain, others in @named {
+    every other in others {
+      any _, tile in @by_code { tile.kind.terrain == terrain and tile.has_name(other) }
+    }
+  }
+
+spec fn Tile.has_name(self, terrain: Text) -> Bool {
+  any side: Side { @name_on(side) == terrain }
+}
+
 pub spec fn are_distinct(tiles: [Frozen<Tile>]) -> Bool {
   every index, tile in tiles {
     every earlier in 0..index { tiles[earlier].code != tile.code }
