@@ -150,13 +150,15 @@ pub proof fn a_second_run_changes_nothing(tile_set: TileSet, grid: Grid, again: 
 }
 
 // In a fresh sketch, two cells side by side that choose among the same pictures get different ones,
-// given three along an edge, right to its ends, or five in the open.
+// given three along an edge, right to its ends, or five in the open. That goes for stand-ins too.
 pub proof fn a_fresh_sketch_never_repeats(tile_set: TileSet, grid: Grid, at: Position, side: Side) {
   require side is :e | :s and grid.has(at) and grid.has(at.step(side))
 
   spec kind = grid[at].tile.kind
   spec shape = Neighborhood.of(tile_set, grid, at).shape
   spec next_shape = Neighborhood.of(tile_set, grid, at.step(side)).shape
+  spec wanted = shape_wanted(tile_set.of_kind(kind), shape)
+  spec next_wanted = shape_wanted(tile_set.of_kind(kind), next_shape)
 
   require every _, cell in grid {
     tile_set.has(cell.tile)
@@ -164,14 +166,19 @@ pub proof fn a_fresh_sketch_never_repeats(tile_set: TileSet, grid: Grid, at: Pos
   }
 
   require grid[at.step(side)].tile.kind == kind
-    and best_fits(tile_set.of_kind(kind), next_shape) == best_fits(tile_set.of_kind(kind), shape)
-  require variety.are_enough(best_fits(tile_set.of_kind(kind), shape).size, shape, next_shape, side)
+    and best_fits(tile_set.of_kind(kind), next_wanted) == best_fits(tile_set.of_kind(kind), wanted)
+  require variety.are_enough(
+    best_fits(tile_set.of_kind(kind), wanted).size,
+    shape,
+    next_shape,
+    side,
+  )
 
   claim fix(tile_set, grid).grid[at].tile.code != fix(tile_set, grid).grid[at.step(side)].tile.code
 
   next = at.step(side)
   outcome = fix(tile_set, grid)
-  choices = best_fits(tile_set.of_kind(kind), shape)
+  choices = best_fits(tile_set.of_kind(kind), wanted)
   (first, second) = (Neighborhood.of(tile_set, grid, at), Neighborhood.of(tile_set, grid, next))
   prove is_as_judged(tile_set, grid, at, outcome.grid[at], outcome.not_drawn.get(at))
   prove is_as_judged(tile_set, grid, next, outcome.grid[next], outcome.not_drawn.get(next))
@@ -186,6 +193,11 @@ pub proof fn a_fresh_sketch_never_repeats(tile_set: TileSet, grid: Grid, at: Pos
   variety.neighbors_differ(choices, first, second, side)
   prove outcome.grid[at].tile == variety.choose(choices, first)
   prove outcome.grid[next].tile == variety.choose(choices, second)
+}
+
+// Returns the shape that a cell's picture is chosen for, which is the plain one for a stand-in.
+spec fn shape_wanted(pictures: [Frozen<Tile>], needed: Shape) -> Shape {
+  if any tile in pictures { tile.fits(needed) } { needed } else { needed.plain() }
 }
 
 spec fn is_against_another(tile: Tile, grid: Grid, at: Position) -> Bool {

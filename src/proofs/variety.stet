@@ -13,8 +13,8 @@ pub proof fn neighbors_differ(
   require not first.shape.has(side) and not second.shape.has(back)
   require tiles.are_distinct(choices) and are_enough(choices.size, first.shape, second.shape, side)
   require every tile in choices {
-    tile.fits(first.shape)
-      and tile.fits(second.shape)
+    (tile.fits(first.shape) or tile.fits(first.shape.plain()))
+      and (tile.fits(second.shape) or tile.fits(second.shape.plain()))
       and not is_beside(first, tile)
       and not is_beside(second, tile)
   }
