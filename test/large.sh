@@ -37,3 +37,26 @@ sketched=$(tr -cd '~' < level | wc -c | tr -d ' ' | sed 's|...$|,&|')
 echo "level: $sketched tiles replaced, 0 not drawn" | diff - out
 "$PROGRAM" --check tiles level > out
 echo "level: 0 tiles to replace, 0 not drawn" | diff - out
+
+# Now some grass becomes a ford, and some a beach that has just one shore drawn for it. Every other
+# shape beside the sand keeps or gets a stand-in, and is listed again by a second run.
+cat >> tiles <<'END'
+, sand walkable any
+= ford walkable any
+s water blocked n:sand
+water joins ford
+END
+
+awk '$1 != "room" { for (i = 1; i <= NF; i++) if ($i == ".") $i = substr(",.,.=", i % 5 + 1, 1) } 1' \
+  level > beach
+for run in first second; do
+  code=0
+  "$PROGRAM" tiles beach > $run || code=$?
+  [ "$code" = 1 ]
+  cp beach $run.level
+done
+
+cmp first.level second.level
+grep -q ' s ' beach
+sed '$s/: [0-9,]* tiles replaced/: 0 tiles replaced/' first | cmp - second
+[ "$(grep -cv 'not drawn: water blocked .*:sand' second)" = 1 ]
