@@ -35,6 +35,7 @@ line for each tile, with its code, terrain, ground, shape and perhaps a decorati
 |-|-|
 | `n` `e` `s` `w` | another terrain lies on these sides, and on no side that isn't named |
 | `ne` `se` `sw` `nw` | there's an inner corner: another terrain lies diagonally, but on neither side next to it |
+| `n:sand`, `ne:sand` and so on | that edge or corner is there, with sand across it (see below) |
 | `n?`, `se?` and so on | that edge or corner is there, and also where it isn't |
 | `middle` | there's no edge or corner |
 | `any` | anything surrounds it |
@@ -47,7 +48,8 @@ area with a `sketch` tile to get a mix.
 In a fresh sketch, three pictures never repeat side by side along a straight edge, and five never do
 in the open, as long as both cells choose among the same pictures. A new tile also avoids the
 pictures of the finished tiles beside it. There, two new tiles can still repeat each other, since
-neither can see beyond the other. Along an edge, four pictures without a `?` fill any gap.
+neither can see beyond the other. Along an edge, four pictures without a `?` fill any gap. Stand-ins
+are varied in the same way.
 
 ### Joins
 A line of three words, anywhere in the tile set, lets one terrain run on into another:
@@ -97,8 +99,8 @@ These are proved for every tile set and level, of a run that gets to its end. It
 a run can't panic or run out of memory, but a level is only saved once its whole repair is ready.
 
 **Reading**
-- A tile set that's accepted has a tile for each line, just as it's written, and no others. Each is
-  found under its own code.
+- A tile set that's accepted has a tile or a join for each line, just as it's written, and no others.
+  Each tile is found under its own code. A terrain counts as named exactly when a tile names it.
 - A level is accepted exactly when it has a room, each room has a proper heading and rows of one
   length, no rooms overlap and every code is known. Each cell then lies where the file puts it.
 
@@ -106,35 +108,45 @@ a run can't panic or run out of memory, but a level is only saved once its whole
 - No cell changes its terrain, its decoration, its pin or whether it can be walked on.
 - Pinned tiles and tiles that already fit are kept.
 - Every tile that isn't pinned ends up fitting its neighbors, unless the tile set has no picture for
-  it. Exactly those cells are marked as not drawn, with the shape that they need, and they're kept.
-- A new tile has the fewest `?` sides of those that fit.
+  it. Exactly those cells are marked as not drawn, with the shape and the names that they need.
+- Such a cell ends up with a stand-in if there's one. Its tile is kept if it's already a stand-in,
+  or if there's none.
+- An edge or corner that names a terrain is never put against another, and is only left there if
+  it's pinned or marked as not drawn.
+- A new tile has the fewest `?` sides of those that fit, or of the stand-ins if none does.
 - Editing one cell changes the outcome only for that cell and the eight around it.
 - Where all cells of a kind are unpinned `sketch` tiles, two side by side that choose among the same
   pictures get different ones, given three along an edge, right to its ends, or five in the open.
+  That goes for stand-ins too.
 
 **Writing**
 - The corrected text is a valid level, and reads back as exactly the tiles that the fixer chose. So
   all of the above holds of the file.
 - Only the codes of replaced tiles change, and the spaces after them. If no tile is replaced, the
   text is the same, and so it is after a second run.
-- There's one finding for each cell that's replaced or not drawn, in the file's order, with its line
-  number and its codes or its shape.
+- There's one finding for each cell that's replaced and one for each that's not drawn, in the file's
+  order, with its line number and its codes or its shape. A new stand-in has both, in that order.
 - Nothing is saved but the corrected text of the level that was just read, so a level with a mistake
   is left alone. `--check` writes no file.
 
-The proofs take the meaning of a file from src/layout.stet and the end of src/lines.stet, and that
-of a fitting tile from `suits` in src/grid.stet. They rely on Stet's `io.update` to do the saving.
+The proofs take the meaning of a file from src/layout.stet, the end of src/lines.stet and the spec
+functions in src/tiles.stet. They take that of a fitting tile and a stand-in from `suits` and
+`can_stand_in` in src/grid.stet, which look up joins and names just as the code does. They rely on
+Stet's `io.update` to do the saving.
 
 **Only tested**
 - That a valid tile set is accepted and a faulty one refused, and every mistake's wording and line.
-- How a finding is worded and printed, with its room, row, column and the spelling of its shape.
+- How a finding is worded and printed, with its room, row, column and the spelling of its shape, and
+  so that adding a listed line makes a picture that fits.
+- That a tile set with no joins or names gives the results that it gave before there were any.
 - That columns stay lined up, that pictures are used about equally, and variety beside finished
   tiles.
 - The command line, the exit codes, a report that can't be written, and that level files are
   independent.
-- That the corrected text does get saved, and that a level that needs no change isn't rewritten.
+- That the corrected text does get saved, that a level that needs no change isn't rewritten, and
+  that only root replaces a read-only one.
 - Saving under kills, power cuts, disk failures, two runs at once and an editor's save meanwhile.
 
-Generated tile sets and levels are compared with a plain model, from text to text, with codes of
-several widths, mixed spacing and rooms in any arrangement. A level of a million cells takes about
-a second and 300 MB.
+Generated tile sets and levels are compared with a plain model, from text to text, with joins,
+names, codes of several widths, mixed spacing and rooms in any arrangement. A level of a million
+cells takes a second or two, and 300 to 350 MB.
