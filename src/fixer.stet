@@ -129,8 +129,6 @@ pub proof fn an_edit_stays_local(
     prove is_as_judged(tile_set, after, far, second.grid[far], second.not_drawn.get(far))
     (was, now) = (Neighborhood.of(tile_set, before, far), Neighborhood.of(tile_set, after, far))
     prove was.cell == now.cell and was.around == now.around
-    prove was.shape.borders == now.shape.borders
-    prove was.shape == now.shape
     prove identical(was, now)
   }
 }
