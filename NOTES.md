@@ -28,7 +28,8 @@
 - A decoration is part of a picture, such as a lily on water, and is named in the tile set.
 - A shape can't name a corner at the end of one of its edges, since the edge covers it.
 - After `path joins bridge`, anywhere in the file, a path cell takes bridge cells for its own
-  terrain, for edges and inner corners alike. A join goes one way, doesn't chain and may be repeated.
+  terrain, for edges and inner corners alike. A join goes one way, doesn't chain and may be
+  repeated.
 - A side such as `n:sand` or `ne:sand` fits only where that edge or corner is, and the cell in
   exactly that direction is sand.
 - Once any water tile names sand, no water tile's plain side fits against sand, whatever its ground
@@ -71,8 +72,8 @@
 **Saving**
 - When a new code has another width, the spaces after it shrink or grow to keep the columns lined
   up, but one always stays. Tabs are left as they are.
-- A level that needs no change isn't rewritten. One that does is replaced by a new file with the same
-  permissions, and its other hard links keep the old text.
+- A level that needs no change isn't rewritten. One that does is replaced by a new file with the
+  same permissions, and its other hard links keep the old text.
 - A read-only level that needs changes is refused for an ordinary user. Only root replaces it.
 - If I save a level during a run, the run starts again from what I saved. Only a save in the instant
   between its last look at the file and its own save is lost.

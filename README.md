@@ -75,12 +75,12 @@ a `?`, or name a terrain that its own joins.
 
 ### Stand-ins
 Where no picture fits, the cell is listed with the names that it needs, as in
-`not drawn: water blocked n:sand w`. Meanwhile it gets a stand-in: a picture with its terrain, ground
-and decoration that names no terrain, and would fit if plain sides fitted against everything. A tile
-that's already such a picture stays, and so does any tile if there's none.
+`not drawn: water blocked n:sand w`. Meanwhile it gets a stand-in: a picture with its terrain,
+ground and decoration that names no terrain, and would fit if plain sides fitted against everything.
+A tile that's already such a picture stays, and so does any tile if there's none.
 
-A cell that gets a new stand-in counts as both replaced and not drawn. It's listed on every run, with
-exit code 1, until its picture is drawn, and then gets that picture.
+A cell that gets a new stand-in counts as both replaced and not drawn. It's listed on every run,
+with exit code 1, until its picture is drawn, and then gets that picture.
 
 ## Levels
 A level file has all of the level's rooms. `at X Y` places a room's top left cell, with X growing to
@@ -99,8 +99,9 @@ These are proved for every tile set and level, of a run that gets to its end. It
 a run can't panic or run out of memory, but a level is only saved once its whole repair is ready.
 
 **Reading**
-- A tile set that's accepted has a tile or a join for each line, just as it's written, and no others.
-  Each tile is found under its own code. A terrain counts as named exactly when a tile names it.
+- A tile set that's accepted has a tile or a join for each line, just as it's written, and no
+  others. Each tile is found under its own code. A terrain counts as named exactly when a tile
+  names it.
 - A level is accepted exactly when it has a room, each room has a proper heading and rows of one
   length, no rooms overlap and every code is known. Each cell then lies where the file puts it.
 
