@@ -1,5 +1,4 @@
 // The edges and corners that a cell needs, and those that a picture fits.
-import arrays
 
 // North is up, and y grows downward, as the lines of a file do.
 pub table Side | dx: Int | dy: Int {
@@ -61,7 +60,16 @@ pub fn Shape.has(self, side: Side) -> Bool { @borders[Int(side)] }
 
 // Returns the same edges and corners, each with the name that `name_on` gives it, if any.
 pub fn Shape.with_names(self, name_on: fn(Side) -> Text?) -> Shape {
-  by_side = arrays.map(Side.all, side => if @has(side) { name_on(side) } else { none })
+  claim result.borders == @borders
+  claim every side: Side {
+    result.names.on(side) == if @has(side) { name_on(side) } else { none }
+  }
+
+  var by_side: [Text?; 8] = [none; 8]
+  for side in Side.all {
+    if @has(side) { by_side[Int(side)] = name_on(side) }
+  }
+
   Shape { borders: @borders, names: Names.of(by_side) }
 }
 
