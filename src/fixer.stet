@@ -104,8 +104,26 @@ pub fn fix(tile_set: TileSet, grid: Grid) -> Outcome {
     if verdict.not_drawn is some(shape) { not_drawn[at] = shape }
   }
 
+  // The claim on what's listed takes a long search without this step.
+  prove every at, cell in grid {
+    not_drawn.has(at)
+      == (not cell.is_pinned
+        and not suits(tile_set, cell.tile, grid, at)
+        and lacks_picture(tile_set, grid, at))
+  } by {
+    listed_if_lacking(tile_set, grid, at, fixed[at], not_drawn.get(at))
+  }
+
   proof only_terrain_matters(tile_set, grid, fixed)
   Outcome { grid: fixed, not_drawn }
+}
+
+proof fn listed_if_lacking(tile_set: TileSet, grid: Grid, at: Position, now: Cell, listed: Shape?) {
+  require grid.has(at) and is_as_judged(tile_set, grid, at, now, listed)
+  claim (listed is not none)
+    == (not grid[at].is_pinned
+      and not suits(tile_set, grid[at].tile, grid, at)
+      and lacks_picture(tile_set, grid, at))
 }
 
 // Editing, adding or removing one cell affects only that cell and the eight around it.
