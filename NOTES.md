@@ -1,10 +1,12 @@
 # Notes
 
 ## Open questions about the spec
-- **Can a side name a terrain that ends in `?`?** We take `n:what?` for a name and a `?`, and refuse
-  it. Such a terrain can still be joined, and a `?` or a colon elsewhere in a name is part of it.
-- **Should a read-only level that needs no change pass?** On the tests' simulated disk, an ordinary
-  user is refused for that one too, unless they use `--check`. We've left that as it was.
+- **May an edit reach three cells, to keep rare pictures apart?** The ticket wants no new rare
+  picture within three cells of any other, but SPEC.md lets an edit affect only the next cell. Both
+  can't hold, since typing a fish would have to take away a new one three cells off. We kept rule 4.
+  So a new rare picture can land two or three cells from one that was typed, or whose room was
+  moved. It can also land near a cell that has only rare pictures, unless that cell is next to it
+  and plainly has no others.
 
 ## Rules that must always hold
 1. No cell changes its terrain, or whether it can be walked on.
@@ -18,6 +20,9 @@
 7. An edge that names a terrain is never put against another, and is only left there if it's pinned
    or listed.
 8. A tile set with no joins or names gives exactly the results that it gave before there were any.
+9. In a fresh sketch, two rare pictures that were each chosen over an ordinary one are never within
+   three cells of each other.
+10. A tile set with no rare pictures gives exactly the tiles that it gave before there were any.
 
 ## Other rules that a user would notice
 **Tile sets**
@@ -36,6 +41,10 @@
   or decoration. A `?` side and `any` fit whatever lies there.
 - A tile set is refused if a side has both a name and a `?`, or a colon with no name, if a terrain
   joins itself, or if a side names its tile's own terrain.
+- A side can't name a terrain that ends in `?`, since `n:what?` is a name and a `?`. Such a terrain
+  can still be joined, and a `?` or a colon elsewhere in a name is part of it.
+- A tile set is refused if `rare` comes twice, among the sides, with no shape or after `sketch`. A
+  code, a terrain or a decoration may be called `rare`.
 - It's also refused if a join or a side names a terrain that no tile has, or if a side names one
   that its tile's terrain joins, which is reported on the tile's line. The earliest of these is
   reported only if there's no other mistake.
@@ -69,12 +78,25 @@
 - A new tile doesn't avoid a neighbor's picture that plainly no longer fits, unless that's pinned or
   may stay as a stand-in.
 
+**Rare pictures**
+- `rare` goes straight after the shape. It doesn't change where a picture fits, and a `not drawn`
+  line never has it.
+- It only matters among the pictures or stand-ins with the fewest `?` sides. If all of those are
+  rare, they're varied like any others.
+- Otherwise the rare ones go to scattered spots, which depend on position alone and are never within
+  three cells of each other. In a large fresh sketch, that's between one in 60 and one in 20 of the
+  cells with this choice, and each rare picture is used about equally.
+- A spot gets an ordinary picture, even a repeat, if any of the eight cells around it holds a rare
+  one, of any terrain, or plainly has only rare ones to choose from.
+- The other cells get the ordinary pictures, and only those count toward the rules on repeats.
+
 **Saving**
 - When a new code has another width, the spaces after it shrink or grow to keep the columns lined
   up, but one always stays. Tabs are left as they are.
 - A level that needs no change isn't rewritten. One that does is replaced by a new file with the
   same permissions, and its other hard links keep the old text.
-- A read-only level that needs changes is refused for an ordinary user. Only root replaces it.
+- A read-only level that needs changes is refused for an ordinary user. Only root replaces it. One
+  that needs none passes, with its usual report and exit code.
 - If I save a level during a run, the run starts again from what I saved. Only a save in the instant
   between its last look at the file and its own save is lost.
 - A run that's interrupted may leave a hidden file beside the level, which the next run removes.
