@@ -54,7 +54,9 @@ fn run_level(tile_set: TileSet, file: cli.File, is_check: Bool) -> u8 {
   repair = if is_check {
     repairs.repair(tile_set, io.read_text(file.path()))
   } else {
-    repair_in_place(tile_set, file.path())
+    repair_in_place(tile_set, file.path()) catch io.Error(refusal) {
+      repair_unsaved(tile_set, file.path(), refusal)
+    }
   }
 
   // A lost print would leave the exit code at 1, as if the list were whole.
@@ -86,6 +88,15 @@ fn repair_in_place(tile_set: TileSet, path: Path) -> Repair {
     copy repair.text.bytes
   })
 
+  repair
+}
+
+// `update` refuses a read-only level even if it needs no change, and such a level should pass.
+fn repair_unsaved(tile_set: TileSet, path: Path, refusal: io.Error) -> Repair {
+  if refusal.reason is not :denied | :read_only { fail refusal }
+  text = io.read_text(path)
+  repair = repairs.repair(tile_set, text)
+  if repair.text != text { fail refusal }
   repair
 }
 

@@ -309,17 +309,57 @@ test "a level that can't be used is left alone, and the others are corrected" wi
   })
 }
 
+fn set_mode(path: Path, mode: u16) {
+  main_host().edit_disk(disk => {
+    with Fs, Disk, FileInfo, FileControl = edit disk { file_details.chmod(path, mode) }
+  })
+}
+
 test "a read-only level that needs changes is refused, unless the user is root" with scenarios {
   with_tool(() => {
-    main_host().edit_disk(disk => {
-      with Fs, Disk, FileInfo, FileControl = edit disk { file_details.chmod("river", 0o444) }
-    })
-
+    set_mode("river", 0o444)
     expect run_command("tiles river")
       == CommandResult { exit_code: 2, stderr: "tilefix: river: access is denied\n" }
     expect read_file("river") == sketched
     main_host().edit_disk(disk => { disk.ignores_modes = true })
     expect run_command("tiles river").exit_code == 0 and read_file("river") == corrected
+  })
+}
+
+test "a read-only level that needs no change gets its usual report and exit code" with scenarios {
+  (level, exit_code) =
+    each((corrected, 0), ("room pool at 0 0\n.. w0 ..", 1), ("room typo at 0 0\nw9", 2))
+  with_tool(() => {
+    write_file("river", level)
+    usual = run_command("tiles river")
+    expect usual.exit_code == exit_code
+    set_mode("river", 0o444)
+    expect run_command("tiles river") == usual and read_file("river") == level
+  })
+}
+
+test "in a read-only folder too, only a level that needs changes is refused" with scenarios {
+  scenarios.run(
+    main,
+    autostart: false,
+    files: [("tiles", tile_text), ("done/old", corrected), ("done/new", sketched)],
+    () => {
+      set_mode("done", 0o555)
+      expect run_command("tiles done/new done/old") == CommandResult {
+        exit_code: 2,
+        stdout: "done/old: 0 tiles replaced, 0 not drawn\n",
+        stderr: "tilefix: done/new: access is denied\n",
+      }
+    },
+  )
+}
+
+test "a level that can't be read is refused, even if it needs no change" with scenarios {
+  with_tool(() => {
+    write_file("river", corrected)
+    set_mode("river", 0)
+    expect run_command("tiles river")
+      == CommandResult { exit_code: 2, stderr: "tilefix: river: access is denied\n" }
   })
 }
 
