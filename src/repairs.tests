@@ -104,10 +104,23 @@ test "so is one that needs names, even if only a tile of another kind has them" 
   }
 }
 
-// The model allows any of the best pictures, so this pins the very ones that are chosen. The
-// checksum comes from the program as it was before it had joins or names.
+// The model allows any of the best pictures, so these pin the very ones that are chosen. Each
+// checksum comes from the program as it was before it had what the test's title leaves out.
+const plain_shapes: List<Text> = [
+  "middle", "n", "w", "n w", "ne", "n?", "n se? sw?", "n? e? w?", "s e? nw?", "any",
+]
+
 test "a tile set with no joins or names gives the results that it always gave" {
-  shapes = ["middle", "n", "w", "n w", "ne", "n?", "n se? sw?", "n? e? w?", "s e? nw?", "any"]
+  expect checksum_of_repairs(plain_shapes, "") == 838438331
+}
+
+test "a tile set with no rare pictures gives the results that it always gave" {
+  shapes = plain_shapes + ["n:sand", "n:sand e? w?", "w:sand n?", "ne:sand"]
+  expect checksum_of_repairs(shapes, "") == 2694059468
+  expect checksum_of_repairs(shapes, "water joins grass\n") == 3338321154
+}
+
+fn checksum_of_repairs(shapes: [Text], joins: Str) -> u32 {
   var rng = random.new(11), checksum: u32 = 0
   for _ in 0..100 {
     var tile_text = ". grass walkable any\n, sand walkable any\n~ water blocked sketch\n"
@@ -127,9 +140,9 @@ test "a tile set with no joins or names gives the results that it always gave" {
       level.add(if cell % 10 == 0 { "\n" } else { " " })
     }
 
-    Repair { text, findings } = repair(tiles.parse(tile_text), level)
+    Repair { text, findings } = repair(tiles.parse(tile_text + joins), level)
     checksum = crc.crc32(checksum, "{text}{findings}")
   }
 
-  expect checksum == 838438331
+  checksum
 }
