@@ -226,7 +226,47 @@ test "a stand-in stays, and is listed on every run until its picture is drawn" w
   })
 }
 
-test "a tile set with a wrong join or name is refused, and no level is touched" with scenarios {
+test "a rare picture is used wherever no ordinary one fits as closely" with scenarios {
+  tiles = """
+    .. grass walkable any
+    ~~ water blocked sketch
+    w? water blocked n?
+    wR water blocked n rare
+    L5 water blocked middle +lily
+    L8 water blocked n rare +lily
+    """
+  report = """
+    level:3: room shore, row 2, column 1: would replace ~~ with wR
+    level:3: room shore, row 2, column 2: would replace ~~ with wR
+    level:3: room shore, row 2, column 3: would replace L5 with L8
+    level:3: room shore, row 2, column 4: would replace ~~ with wR
+    level: 4 tiles to replace, 0 not drawn
+    """
+  with_tool(() => expect_check(tiles, "room shore at 0 0\n.. .. .. ..\n~~ ~~ L5 ~~\n", report))
+}
+
+test "a rare picture can stand in, and no line that's listed says 'rare'" with scenarios {
+  tiles = """
+    .. grass walkable any
+    ,, sand walkable any
+    ~~ water blocked sketch
+    s8 water blocked n:sand
+    wR water blocked n w rare
+    wF water blocked middle rare
+    """
+  level = "room beach at 0 0\n.. ,, ,,\n.. ~~ wF\nroom pool at 10 0\n.. wF ..\n"
+  report = """
+    level:3: room beach, row 2, column 2: would replace ~~ with wR
+    level:3: room beach, row 2, column 2: not drawn: water blocked n:sand w
+    level:3: room beach, row 2, column 3: would replace wF with s8
+    level:5: room pool, row 1, column 2: not drawn: water blocked e w
+    level: 2 tiles to replace, 2 not drawn
+    """
+  with_tool(() => expect_check(tiles, level, report))
+}
+
+test "a tile set with a wrong join, name or 'rare' is refused, and no level is touched"
+    with scenarios {
   (tiles, complaint) = each(
     (
       "s8 water blocked n:sand\nwater joins lava\n,, sand walkable any\nwater joins sand\n",
@@ -235,6 +275,11 @@ test "a tile set with a wrong join or name is refused, and no level is touched" 
     (
       "water joins lava\n,, sand walkable any\ns8 water blocked n:sand?\n",
       "4: a side can't have both a name and a '?', as 'n:sand?' does",
+    ),
+    ("w5 water blocked any rare\n.. water blocked sketch rare\n", "3: a sketch tile can't be rare"),
+    (
+      "w9 water blocked n e rare\nw7 water blocked n rare w\n",
+      "3: expected 'rare' just once, straight after the shape",
     ),
   )
 

@@ -1,4 +1,5 @@
-// A tile set, which has a line for each tile: CODE TERRAIN walkable|blocked SHAPE... [+DECORATION]
+// A tile set, which has a line for each tile:
+//   CODE TERRAIN walkable|blocked SHAPE... [rare] [+DECORATION]
 // Among them may be joins: TERRAIN joins TERRAIN
 import ./lines { Line, is_word, line_count, words_on }
 import ./shapes { Border, Fit, Names, Shape, Side, adjoining_edges }
@@ -13,7 +14,7 @@ pub type Ground = walkable | blocked
 pub data Kind { terrain: Text, ground: Ground, decoration: Text? }
 
 // A sketch tile has no `fit`. It suits no place, so it's always replaced.
-pub data Tile { code: Text, kind: Kind, fit: Fit? }
+pub data Tile { code: Text, kind: Kind, fit: Fit?, is_rare: Bool }
 
 pub inline fn Tile.fits(self, shape: Shape) -> Bool { @fit is some(fit) and fit.accepts(shape) }
 
@@ -214,10 +215,16 @@ spec fn Tile.is_written_as(self, words: [[u8]]) -> Bool {
     and words[1] == @kind.terrain.bytes
     and words[2] == @kind.ground.name.bytes
     and if @kind.decoration is some(name) {
-      last == ['+'] + name.bytes and is_spelled(@fit, words[3..words.size - 1])
+      last == ['+'] + name.bytes and is_look(@fit, @is_rare, words[3..words.size - 1])
     } else {
-      not last.starts_with("+") and is_spelled(@fit, words[3..])
+      not last.starts_with("+") and is_look(@fit, @is_rare, words[3..])
     }
+}
+
+// True if the words are this shape, followed by `rare` for a rare picture.
+spec fn is_look(fit: Fit?, is_rare: Bool, words: [[u8]]) -> Bool {
+  if words.last() != "rare".bytes { return not is_rare and is_spelled(fit, words) }
+  is_rare and words.size > 1 and fit is not none and is_spelled(fit, words[..words.size - 1])
 }
 
 spec fn is_spelled(fit: Fit?, words: [[u8]]) -> Bool {
@@ -259,8 +266,8 @@ fn parse_tile(line: Line) -> Tile {
   }
 
   words = line.words.map(word => word.text)
-  [code, terrain, ground_name, _, ..] =
-    words else fail line.mistake("expected CODE TERRAIN walkable|blocked SHAPE... [+DECORATION]")
+  [code, terrain, ground_name, _, ..] = words
+    else fail line.mistake("expected CODE TERRAIN walkable|blocked SHAPE... [rare] [+DECORATION]")
 
   if code == room_keyword or code.contains(pin_mark) or code.has_controls() {
     fail line.mistake(
@@ -273,15 +280,28 @@ fn parse_tile(line: Line) -> Tile {
 
   decoration = words[words.size - 1].strip_prefix("+")
   if decoration == "" { fail line.mistake("expected a decoration's name after '+'") }
-  shape_end = if decoration is none { words.size } else { words.size - 1 }
+  look_end = if decoration is none { words.size } else { words.size - 1 }
 
-  fit = parse_fit(line, words[3..shape_end])
-  tile = Tile { code, kind: Kind { terrain, ground, decoration }, fit }
+  (fit, is_rare) = parse_look(line, words[3..look_end])
+  tile = Tile { code, kind: Kind { terrain, ground, decoration }, fit, is_rare }
   if tile.names().any(name => name == terrain) {
     fail line.mistake("a side can't name '{terrain}', which is the tile's own terrain")
   }
 
   tile
+}
+
+// Reads the words between the ground and the decoration: a shape, and whether it's rare.
+fn parse_look(line: Line, words: [Str]) -> (Fit?, Bool) {
+  claim if succeeds { is_look(result.0, result.1, words.map(word => word.bytes)) }
+
+  at = words.find_where(word => word == "rare") else return (parse_fit(line, words), false)
+  if at == 0 or at != words.size - 1 or words[at - 1].starts_with("+") {
+    fail line.mistake("expected 'rare' just once, straight after the shape")
+  }
+
+  fit = parse_fit(line, words[..at]) else fail line.mistake("a sketch tile can't be rare")
+  (fit, true)
 }
 
 fn parse_fit(line: Line, words: [Str]) -> Fit? {

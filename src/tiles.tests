@@ -58,6 +58,18 @@ test "a mistake is refused with its line" {
     ("b water blocked n:water", "the tile's own terrain"),
     ("b water blocked n:grass sw:lava", "no tile has the terrain 'lava'"),
     ("b water blocked n:grass\nwater joins grass", "since 'water' joins it"),
+    ("b water blocked n:what?\nc what? blocked any", "both a name and a '?'"),
+    ("b water blocked rare", "straight after the shape"),
+    ("b water blocked rare +lily", "straight after the shape"),
+    ("b water blocked rare n", "straight after the shape"),
+    ("b water blocked n rare w", "straight after the shape"),
+    ("b water blocked n rare rare", "'rare' just once"),
+    ("b water blocked n rare w rare +lily", "'rare' just once"),
+    ("b water blocked middle +lily rare", "straight after the shape"),
+    ("b water blocked n rare?", "found 'rare?'"),
+    ("b water blocked sketch rare", "a sketch tile can't be rare"),
+    ("b water blocked sketch rare +lily", "a sketch tile can't be rare"),
+    ("b water rare middle", "found 'rare'"),
     ("grass joins", "expected CODE TERRAIN"),
     ("grass joins grass too", "found 'grass'"),
     ("grass joins grass", "'grass' can't join itself"),
@@ -77,6 +89,18 @@ test "a join may come anywhere and be repeated, and goes one way" {
 test "'joins' and 'room' can still be terrains" {
   tile_set = parse("a joins walkable any\njoins room blocked any\nroom joins joins")
   expect tile_set.find("a")?.kind.terrain == "joins" and tile_set.joins("room", "joins")
+}
+
+test "a rare picture has the kind and the shape that it would have without the word" {
+  shape = each("middle", "any", "n", "n:rare w se?")
+  decoration = each("", "+lily", "+rare")
+  tile_set = parse(
+    "rare rare walkable any\na water blocked {shape} {decoration}\nb water blocked {shape} rare {decoration}"
+  )
+  expect tile_set.find("a") is some(ordinary)
+    and not ordinary.is_rare
+    and tile_set.find("b")?.value == Tile { ..ordinary.value, code: "b", is_rare: true }
+  expect tile_set.find("rare")?.is_rare == false
 }
 
 test "a side may name a terrain that comes later, or that joins the tile's own" {
