@@ -1,5 +1,6 @@
 // All of a level's cells on one grid. It knows nothing of rooms, so a neighbor across a room's
 // border is a neighbor like any other.
+import random
 import ./shapes { Border, Shape, Side }
 import ./tiles { Tile, TileSet }
 
@@ -8,6 +9,16 @@ pub data Cell { tile: Frozen<Tile>, is_pinned: Bool }
 pub type Grid = Map<Position, Cell>
 
 pub fn Position.step(self, side: Side) -> Position { Position { x: @x + side.dx, y: @y + side.dy } }
+
+// Each position has a die for each purpose, so that one roll says nothing about another. Putting
+// these in another order would change the pictures that levels get.
+pub type Die = picture | turn | rare_picture
+
+// Returns a number below `count`, which is the same on every run.
+pub fn Position.roll(self, die: Die, count: Int) -> Int {
+  var rng = random.stream(i128(@x) * (1 << 32) + @y, Int(die))
+  rng.below(count)
+}
 
 // All that a decision about a cell may look at. `around` has the cell on each Side, or none where
 // the level ends, and `shape` is what the cell needs among them.

@@ -4,7 +4,6 @@
 // cell follows a plan that depends on its position alone, which its neighbors can work out too.
 part proofs/variety
 
-import random
 import ./grid { Neighborhood, Position }
 import ./shapes { Shape, Side, edges }
 import ./tiles { Tile }
@@ -141,10 +140,7 @@ fn repeats(rolls: [(Int, Bool)], index: Int) -> (Int, Int) {
   )
 }
 
-fn Plan.roll(self, at: Position) -> Int {
-  var die = random.new(i128(at.x) * (1 << 32) + at.y)
-  die.below(@count)
-}
+fn Plan.roll(self, at: Position) -> Int { at.roll(:picture, @count) }
 
 // Returns the index below `count` that costs least. A tie goes to the first from `start` on.
 fn cheapest<Cost: Ordered>(count: Int, start: Int, cost: fn(Int) -> Cost) -> Int {
