@@ -1,5 +1,6 @@
 // Decides which tile belongs in each cell.
 import ./grid { Cell, Grid, Neighborhood, Position, can_stand_in, only_terrain_matters, suits }
+import ./scatter
 import ./shapes { Shape, Side }
 import ./tiles { Tile, TileSet, are_distinct }
 import ./variety
@@ -290,7 +291,29 @@ fn judge(place: Neighborhood) -> Verdict {
 
 fn best_tile(place: Neighborhood, shape: Shape) -> Frozen<Tile>? {
   choices = best_fits(place.tile_set.of_kind(place.cell.tile.kind), shape)
-  if choices.is_empty() { none } else { variety.choose(choices, place) }
+  if choices.is_empty() { none } else { choose(choices, place) }
+}
+
+// Chooses among interchangeable pictures.
+fn choose(choices: [Frozen<Tile>], place: Neighborhood) -> Frozen<Tile> {
+  require not choices.is_empty()
+
+  if not is_mixed(choices) { return variety.choose(choices, place) }
+  rare = choices.filter(tile => tile.is_rare)
+  if scatter.is_spot(place.at) and not Side.all.any(side => has_rare_on(place, side)) {
+    return rare[place.at.roll(:rare_picture, rare.size)]
+  }
+
+  variety.choose(choices.filter(tile => not tile.is_rare), place, passed_over: rare)
+}
+
+fn is_mixed(choices: [Frozen<Tile>]) -> Bool {
+  choices.any(tile => tile.is_rare) and choices.any(tile => not tile.is_rare)
+}
+
+// A rare picture two or three cells away can't count, or typing it would affect cells that far off.
+fn has_rare_on(place: Neighborhood, side: Side) -> Bool {
+  place.around[Int(side)] is some(neighbor) and neighbor.tile.is_rare
 }
 
 // A picture that fits loosely is only a fallback for one that was drawn for this very shape.

@@ -88,3 +88,119 @@ test "a picture that names a terrain never stands in, even where that side is ri
 }
 
 test "an empty grid stays empty" { expect fixed([]) == "" }
+
+// Returns a tile set that has a water picture of this shape for each letter. Capitals are rare.
+fn tiles_of(letters: Str, shape: Str) -> Text {
+  pictures = letters.char_list().map(letter => {
+    "{letter} water blocked {shape} {if letter is 'A'..='Z' { "rare" } else { "" }}\n"
+  })
+
+  ". grass walkable any\n, sand walkable any\n~ water blocked sketch\n{pictures.join("")}"
+}
+
+fn fixed_rows(rows: [Text], tile_text: Str) -> List<Text> {
+  fixed(rows.map(row => row[..]), tile_text).split('/').map(row => copy row)
+}
+
+fn rare_in(rows: [Text]) -> List<Position> {
+  var found = List<Position>()
+  for y, row in rows {
+    for x, code in row.bytes {
+      if code is 'A'..='Z' { found.push(Position { x, y }) }
+    }
+  }
+
+  found
+}
+
+fn are_apart(cells: [Position]) -> Bool {
+  cells.all(at => cells.count(to => (to.x - at.x).abs() <= 3 and (to.y - at.y).abs() <= 3) == 1)
+}
+
+fn sketched_lake(size: Int) -> List<Text> { List.filled(size, "~".repeat(size)) }
+
+test "rare pictures turn up in a large lake, apart and about equally" {
+  lake = fixed_rows(sketched_lake(120), tiles_of(each("aFGH", "FaGbcHde"), "middle"))
+  fish = rare_in(lake)
+  expect 120 * 120 / 60 <= fish.size <= 120 * 120 / 20 and are_apart(fish)
+  for letter in ["F", "G", "H"] {
+    expect fish.size * 27 / 100 <= lake.join("").count(letter) <= fish.size * 40 / 100
+  }
+}
+
+test "so they do along a shore, as stand-ins too" {
+  land = each(".", ",")
+  tile_text = "{tiles_of("abcR", "n")}l water blocked n:sand +lily"
+  reeds = rare_in(fixed_rows([land.repeat(1800), "~".repeat(1800)], tile_text))
+  expect 30 <= reeds.size <= 90 and are_apart(reeds)
+}
+
+test "rare pictures of different shapes and terrains keep apart too" {
+  tile_text = """
+    {tiles_of("aF", "middle")}
+    n water blocked n s?
+    N water blocked n s? rare
+    : path walkable sketch
+    p path walkable any
+    P path walkable any rare
+    """
+  rows = List.filled_by(60, y => (if y % 4 == 0 { ":" } else { "~" }).repeat(60))
+  after = fixed_rows(rows, tile_text)
+  expect are_apart(rare_in(after)) and ["F", "N", "P"].all(code => after.join("").contains(code))
+}
+
+test "the other cells of a fresh sketch get what they would if there were no rare pictures" {
+  letters = each("ab", "abc", "abcde")
+  rows = [".".repeat(50)] + sketched_lake(50)
+  shape = each("middle", "n", "any")
+  usual = fixed_rows(rows, tiles_of(letters, shape))
+  var after = fixed_rows(rows, tiles_of("F{letters}G", shape))
+  for at in rare_in(after) {
+    row = after[at.y]
+    after[at.y] = "{row[..at.x]}{usual[at.y][at.x..=at.x]}{row[at.x + 1..]}"
+  }
+
+  expect after == usual
+}
+
+test "pictures that are all rare are varied like ordinary ones" {
+  rows = [".".repeat(60), each("~~~~~~", "A~~B~~", "A~A~~~").repeat(10), "~B~".repeat(20)]
+  (letters, shape) = (each("AB", "ABC", "ABCDE"), each("n", "middle", "any"))
+  expect fixed_rows(rows, tiles_of(letters, shape)).join("/").lower_ascii()
+    == fixed_rows(rows.map(row => row.lower_ascii()), tiles_of(letters.lower_ascii(), shape))
+      .join("/")
+}
+
+test "a rare picture that fits more loosely than an ordinary one is never chosen" {
+  tile_text = "{tiles_of("a", "middle")}F water blocked n? rare"
+  expect rare_in(fixed_rows(sketched_lake(30), tile_text)).is_empty()
+}
+
+test "a new tile takes a rare neighbor for finished, and still avoids the picture behind it" {
+  rows = [".".repeat(300), "F~".repeat(150), "a".repeat(300)]
+  expect not fixed_rows(rows, tiles_of("abcF", "any"))[1].contains("a")
+}
+
+// Types a code near a cell that gets a fish in a fresh sketch, and returns what that cell gets now.
+fn at_a_spot(code: Str, dx: Int, dy: Int, more_tiles: Str = "") -> Text {
+  tile_text = tiles_of("aF", "any") + more_tiles
+  var rows = sketched_lake(16)
+  spot = rare_in(fixed_rows(rows, tile_text)).first_where(at => 3 <= at.x < 13 and 3 <= at.y < 13)
+    else panic("a lake of this size has a fish")
+
+  row = rows[spot.y + dy]
+  rows[spot.y + dy] = "{row[..spot.x + dx]}{code}{row[spot.x + dx + 1..]}"
+  fixed_rows(rows, tile_text)[spot.y][spot.x..=spot.x]
+}
+
+test "no rare picture is put next to another, of any terrain" {
+  side = each(Side.all)
+  more = "S rock blocked any rare\ns rock blocked any"
+  for code in ["F", "S"] { expect at_a_spot(code, side.dx, side.dy, more) == "a" }
+  for code in ["a", "s"] { expect at_a_spot(code, side.dx, side.dy, more) == "F" }
+}
+
+test "typing a rare picture affects no cell two or three away, even one that gets another" {
+  (dx, dy) = (each(-3..=3), each(-3..=3))
+  if max(dx.abs(), dy.abs()) > 1 { expect at_a_spot("F", dx, dy) == "F" }
+}

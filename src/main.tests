@@ -245,6 +245,63 @@ test "a rare picture is used wherever no ordinary one fits as closely" with scen
   with_tool(() => expect_check(tiles, "room shore at 0 0\n.. .. .. ..\n~~ ~~ L5 ~~\n", report))
 }
 
+test "a sketched lake of 900 cells gets a few fish, and then needs nothing" with scenarios {
+  tiles = """
+    ~~ water blocked sketch
+    w5 water blocked middle
+    wm water blocked middle
+    wF water blocked middle rare
+    """
+  row = "~~ ".repeat(29) + "~~\n"
+  with_tool(() => {
+    write_file("tiles", tiles)
+    write_file("level", "room lake at 0 0\n{row.repeat(30)}")
+    expect run_command("tiles level")
+      == CommandResult { stdout: "level: 900 tiles replaced, 0 not drawn\n" }
+    expect read_file("level") is some(lake) and 15 <= lake.count("wF") <= 45
+    expect run_command("--check tiles level")
+      == CommandResult { stdout: "level: 0 tiles to replace, 0 not drawn\n" }
+  })
+}
+
+test "beside a rare picture, even in the next room, an ordinary one is repeated" with scenarios {
+  tiles = """
+    ~~ water blocked sketch
+    wF water blocked middle rare
+    wG water blocked middle rare
+    w5 water blocked middle
+    """
+  level = "room west at 0 0\n~~ ~~\n~~ wF!\n~~ ~~\nroom east at 2 0\n~~\n~~\n~~\n"
+  report = """
+    level:2: room west, row 1, column 1: would replace ~~ with w5
+    level:2: room west, row 1, column 2: would replace ~~ with w5
+    level:3: room west, row 2, column 1: would replace ~~ with w5
+    level:4: room west, row 3, column 1: would replace ~~ with w5
+    level:4: room west, row 3, column 2: would replace ~~ with w5
+    level:6: room east, row 1, column 1: would replace ~~ with w5
+    level:7: room east, row 2, column 1: would replace ~~ with w5
+    level:8: room east, row 3, column 1: would replace ~~ with w5
+    level: 8 tiles to replace, 0 not drawn
+    """
+  with_tool(() => expect_check(tiles, level, report))
+}
+
+test "a code, a terrain and a decoration may be called 'rare'" with scenarios {
+  tiles = """
+    rare rare walkable any rare +rare
+    ~~ water blocked sketch
+    wR water blocked n:rare rare
+    w8 water blocked n:rare
+    """
+  report = """
+    level:3: room bank, row 2, column 1: would replace ~~ with w8
+    level:3: room bank, row 2, column 2: would replace ~~ with w8
+    level:3: room bank, row 2, column 3: would replace ~~ with w8
+    level: 3 tiles to replace, 0 not drawn
+    """
+  with_tool(() => expect_check(tiles, "room bank at -1 -1\nrare rare rare\n~~ ~~ ~~\n", report))
+}
+
 test "a rare picture can stand in, and no line that's listed says 'rare'" with scenarios {
   tiles = """
     .. grass walkable any

@@ -8,7 +8,12 @@ import ./grid { Neighborhood, Position }
 import ./shapes { Shape, Side, edges }
 import ./tiles { Tile }
 
-pub fn choose(choices: [Frozen<Tile>], place: Neighborhood) -> Frozen<Tile> {
+// `passed_over` are pictures that fit just as well, which this cell isn't to get.
+pub fn choose(
+  choices: [Frozen<Tile>],
+  place: Neighborhood,
+  passed_over: [Frozen<Tile>] = [],
+) -> Frozen<Tile> {
   require not choices.is_empty()
   claim choices.has(result)
 
@@ -25,7 +30,7 @@ pub fn choose(choices: [Frozen<Tile>], place: Neighborhood) -> Frozen<Tile> {
 
   // The designer has put that picture next door, so take one that isn't there or planned there.
   planned_beside = plan.rivals
-    .filter(side => is_unsettled(choices, place, side))
+    .filter(side => is_unsettled(choices, place, side) and is_unsettled(passed_over, place, side))
     .map(side => (plan.choice(place.at.step(side)), plan.shape.runs_toward(side)))
 
   // Two new neighbors that both leave the plan may well meet, if they have few pictures. So for a
