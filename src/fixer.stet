@@ -1,5 +1,7 @@
 // Decides which tile belongs in each cell.
-import ./grid { Cell, Grid, Neighborhood, Position, can_stand_in, only_terrain_matters, suits }
+import ./grid {
+  Cell, Grid, Neighborhood, Position, can_stand_in, guess_count, only_terrain_matters, suits,
+}
 import ./scatter
 import ./shapes { Shape, Side }
 import ./tiles { Tile, TileSet, are_distinct }
@@ -311,9 +313,24 @@ fn is_mixed(choices: [Frozen<Tile>]) -> Bool {
   choices.any(tile => tile.is_rare) and choices.any(tile => not tile.is_rare)
 }
 
-// A rare picture two or three cells away can't count, or typing it would affect cells that far off.
+// Whether the neighbor holds a rare picture, or can get no other, whatever lies beyond it. One that
+// lies two or three cells away can't count, or typing it would affect cells that far off.
 fn has_rare_on(place: Neighborhood, side: Side) -> Bool {
-  place.around[Int(side)] is some(neighbor) and neighbor.tile.is_rare
+  neighbor = place.around[Int(side)] else return false
+  if neighbor.tile.is_rare { return true }
+  pictures = place.tile_set.of_kind(neighbor.tile.kind)
+  if neighbor.is_pinned or not pictures.any(tile => tile.is_rare) { return false }
+
+  var may_get_one = false
+  for unseen in 0..guess_count {
+    needed = place.shape_beside(neighbor, side, unseen)
+    wanted = if pictures.any(tile => tile.fits(needed)) { needed } else { needed.plain() }
+    choices = best_fits(pictures, wanted)
+    if neighbor.tile.fits(wanted) or choices.any(tile => not tile.is_rare) { return false }
+    if not choices.is_empty() { may_get_one = true }
+  }
+
+  may_get_one
 }
 
 // A picture that fits loosely is only a fallback for one that was drawn for this very shape.

@@ -200,6 +200,47 @@ test "no rare picture is put next to another, of any terrain" {
   for code in ["a", "s"] { expect at_a_spot(code, side.dx, side.dy, more) == "F" }
 }
 
+test "nor next to a cell that plainly has only rare ones to choose from" {
+  side = each(Side.all)
+  (rock, outcome) = each(
+    ("S rock blocked any rare", "a"),
+    ("S rock blocked n e s w rare\ns rock blocked middle", "a"),
+    ("S rock blocked any rare\ns rock blocked n:water +moss", "a"),
+    ("S rock blocked any rare\ns rock blocked any", "F"),
+    ("S rock blocked any rare\ns rock blocked n e s w", "F"),
+    ("S rock blocked middle rare", "F"),
+    ("S rock blocked any rare +moss", "F"),
+  )
+  expect at_a_spot("#", side.dx, side.dy, "# rock blocked sketch\n{rock}") == outcome
+}
+
+test "a neighbor that keeps an ordinary picture is no bar, though only rare ones fit closely" {
+  side = each(Side.all)
+  more = "S rock blocked n e s w rare\ns rock blocked any"
+  expect at_a_spot("s", side.dx, side.dy, more) == "F"
+}
+
+test "a lake gets fish even if all of its shores are rare" {
+  shores = "N water blocked n rare\nE water blocked e rare\nC water blocked ne rare"
+  expect fixed_rows(sketched_lake(30), tiles_of("aF", "middle") + shores)
+    == fixed_rows(sketched_lake(30), tiles_of("aF", "middle"))
+}
+
+test "some guess at what lies beyond a neighbor gives it the shape that it has" (
+  is_grass: [[Bool; 5]; 5],
+) {
+  tile_set = tiles.parse(pond_tiles)
+  rows = is_grass.map(row => row.map(cell => if cell { "." } else { "~" }).join(""))
+  grid = grid_of(tile_set, rows.map(row => row[..]))
+  place = Neighborhood.of(tile_set, grid, Position { x: 2, y: 2 })
+  for side in Side.all {
+    neighbor = Neighborhood.of(tile_set, grid, place.at.step(side))
+    expect any unseen in 0..guess_count {
+      place.shape_beside(neighbor.cell, side, unseen) == neighbor.shape
+    }
+  }
+}
+
 test "typing a rare picture affects no cell two or three away, even one that gets another" {
   (dx, dy) = (each(-3..=3), each(-3..=3))
   if max(dx.abs(), dy.abs()) > 1 { expect at_a_spot("F", dx, dy) == "F" }

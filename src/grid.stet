@@ -72,6 +72,11 @@ fn Cell.name_for(self, neighbor: Cell?, tile_set: TileSet) -> Text? {
   if tile_set.names(@tile.kind.terrain, faced) { faced } else { none }
 }
 
+// A guess at the cells around a neighbor that can't be seen from here, with a bit set for each
+// that's foreign to it. There are three beyond an edge, and five beyond a corner.
+pub const guess_count = 32
+pub type Unseen = Int where 0 <= it < guess_count
+
 // Whether the neighbor to the north, east, south or west may keep its tile, if only as a stand-in.
 // Three of its own neighbors can't be seen from here, so this tries all eight ways for them to be
 // foreign or not.
@@ -84,12 +89,7 @@ pub fn Neighborhood.may_keep(self, side: Side) -> Bool {
   if neighbor.is_pinned { return true }
   fit = neighbor.tile.fit else return false
   for unseen in 0..8 {
-    plain = Shape.among(onward => {
-      (dx, dy) = (side.dx + onward.dx, side.dy + onward.dy)
-      if dx.abs() == 2 { return ((unseen >> (dy + 1)) & 1) == 1 }
-      if dy.abs() == 2 { return ((unseen >> (dx + 1)) & 1) == 1 }
-      neighbor.borders_on(@cell_at(dx, dy), @tile_set)
-    })
+    plain = @plain_beside(neighbor, side, unseen)
 
     // What can't be seen may be the very terrain that the picture was drawn for.
     if fit.accepts(@named_beside(neighbor, side, plain, onward => fit.names.on(onward))) {
@@ -104,6 +104,22 @@ pub fn Neighborhood.may_keep(self, side: Side) -> Bool {
   }
 
   false
+}
+
+// Returns the shape that the neighbor on `side` needs, if no named terrain lies out of sight.
+pub fn Neighborhood.shape_beside(self, neighbor: Cell, side: Side, unseen: Unseen) -> Shape {
+  @named_beside(neighbor, side, @plain_beside(neighbor, side, unseen), _ => none)
+}
+
+fn Neighborhood.plain_beside(self, neighbor: Cell, side: Side, unseen: Unseen) -> Shape {
+  Shape.among(onward => {
+    (dx, dy) = (side.dx + onward.dx, side.dy + onward.dy)
+    if dx.abs() < 2 and dy.abs() < 2 { return neighbor.borders_on(@cell_at(dx, dy), @tile_set) }
+
+    // This runs from -1 to 1 across the cells beyond an edge, and from -2 to 2 beyond a corner.
+    veer = side.dx * onward.dy - side.dy * onward.dx
+    ((unseen >> (veer + 1).floor_mod(5)) & 1) == 1
+  })
 }
 
 // Puts the names on the shape of the neighbor on `side`. `guess` gives those that can't be seen.
