@@ -2,7 +2,7 @@
 import crc
 import random
 import ./tiles
-import ./worlds { Column, Room, Row, Typed, World, line_for }
+import ./worlds { Column, Room, Row, Stock, Typed, World, line_for }
 
 fn repaired(world: World) -> Repair {
   repair(tiles.parse(world.tile_text()), world.written(world).0)
@@ -10,14 +10,36 @@ fn repaired(world: World) -> Repair {
 
 fn corrected(world: World) -> World { world.with_pictures_of(repaired(world).text) }
 
+fn distance(from: worlds.Spot, to: worlds.Spot) -> Int {
+  max((from.x - to.x).abs(), (from.y - to.y).abs())
+}
+
 test "every cell and every finding is what the model allows" (world: World) {
+  check_by_model(world)
+}
+
+// Few cells of a generated world choose between a rare picture and an ordinary one, as most do
+// here.
+test "so it is in a sketched lake with a rare picture for the middle and the shore" (world: World) {
+  var lake = World { ..world, redrawings: [], is_rare: [false; 18] }
+  for stock in [Stock.w0, :w3] { lake.is_rare[Int(stock)] = true }
+  for edit row in lake.cells {
+    for edit cell in row {
+      if cell.picture is not :g1 | :w0 | :w1 { cell.picture = :ws }
+    }
+  }
+
+  check_by_model(lake)
+}
+
+fn check_by_model(world: World) {
   first = repaired(world)
   after = world.with_pictures_of(first.text)
   (text, spots) = world.written(after)
   expect first.text == text
 
   pictures = world.pictures()
-  var findings = List<Finding>()
+  var findings = List<Finding>(), singled_out = List<worlds.Spot>()
   for spot in spots {
     was = pictures[Int(world.cells[spot.y][spot.x].picture)]
     now = pictures[Int(after.cells[spot.y][spot.x].picture)]
@@ -38,11 +60,20 @@ test "every cell and every finding is what the model allows" (world: World) {
       expect suitable.has(now)
       expect suitable.all(other => other.pattern.count("?") >= now.pattern.count("?"))
       events.push(:replaced(was.code.text, now.code.text))
+      closest = suitable.filter(other => other.pattern.count("?") == now.pattern.count("?"))
+      if now.is_rare and closest.any(other => not other.is_rare) { singled_out.push(spot) }
     }
 
     if not is_drawn { events.push(:not_drawn(line_for(was.kind, shape))) }
     for event in events {
       findings.push(Finding { line_number: spot.line_number, place: spot.place, event })
+    }
+  }
+
+  for spot in singled_out {
+    expect singled_out.count(other => distance(spot, other) <= 3) == 1
+    for other in spots.filter(other => distance(spot, other) == 1) {
+      expect not pictures[Int(world.cells[other.y][other.x].picture)].is_rare
     }
   }
 

@@ -56,7 +56,7 @@ pub table Terrain | initial: Str {
 pub data Join { terrain: Terrain, other: Terrain, before: Stock }
 pub type Joins = List<Join> where it.size <= 3
 
-pub data Picture { code: Code, line: Text, kind: Text, pattern: Text }
+pub data Picture { code: Code, line: Text, kind: Text, pattern: Text, is_rare: Bool = false }
 
 // Puts a new picture in the place of a stock one. Many of its sides are left open, so it often
 // fits.
@@ -110,6 +110,7 @@ pub data Room { area: Area, name: Code, indent: Gap?, ending: Ending }
 pub data World {
   redrawings: List<Redrawing>,
   wished_joins: Joins,
+  is_rare: [Bool; 18],  // for each Stock
   first_code: Code,
   first_picture: Stock,
   cells: [[Typed; width]; height],
@@ -155,6 +156,13 @@ pub fn World.pictures(self) -> List<Picture> {
         picture.line = line_for(picture.kind, picture.pattern)
       }
     }
+  }
+
+  for index, edit picture in pictures {
+    picture.is_rare = @is_rare[index] and picture.pattern != ""
+    if not picture.is_rare { continue }
+    (look, decoration) = picture.line.cut('+')
+    picture.line = if decoration is some(name) { "{look}rare +{name}" } else { "{look} rare" }
   }
 
   pictures
