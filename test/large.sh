@@ -32,6 +32,8 @@ awk 'BEGIN {
   }
 }' > level
 
+cp tiles plain.tiles
+cp level sketch
 sketched=$(tr -cd '~' < level | wc -c | tr -d ' ' | sed 's|...$|,&|')
 "$PROGRAM" tiles level > out
 echo "level: $sketched tiles replaced, 0 not drawn" | diff - out
@@ -60,3 +62,27 @@ cmp first.level second.level
 grep -q ' s ' beach
 sed '$s/: [0-9,]* tiles replaced/: 0 tiles replaced/' first | cmp - second
 [ "$(grep -cv 'not drawn: water blocked .*:sand' second)" = 1 ]
+
+# The same sketch, with a rare picture beside the three ordinary ones for each shape.
+awk '1; $1 ~ /-0$/ { $1 = "R" $1; print $0, "rare" }' plain.tiles > rare.tiles
+"$PROGRAM" rare.tiles sketch > out
+echo "sketch: $sketched tiles replaced, 0 not drawn" | diff - out
+"$PROGRAM" --check rare.tiles sketch > out
+echo "sketch: 0 tiles to replace, 0 not drawn" | diff - out
+
+# They get between one in 60 and one in 20 of the water cells, and keep apart across rooms too.
+awk '
+  $1 == "room" { left = $4; y = $5; next }
+  {
+    for (i = 1; i <= NF; i++) {
+      if ($i != ".") water++
+      if ($i !~ /^R/) continue
+      count++
+      for (dy = -3; dy <= 3; dy++)
+        for (dx = -3; dx <= 3; dx++) if ((left + i + dx, y + dy) in rare) near++
+      rare[left + i, y] = 1
+    }
+    y++
+  }
+  END { exit near || count * 60 < water || count * 20 > water }
+' sketch
