@@ -1,4 +1,6 @@
 // Decides which tile belongs in each cell.
+part proofs/fixer
+
 import ./grid {
   Cell, Grid, Neighborhood, Position, can_stand_in, guess_count, only_terrain_matters, suits,
 }
@@ -168,8 +170,39 @@ pub proof fn a_second_run_changes_nothing(tile_set: TileSet, grid: Grid, again: 
   }
 }
 
+// Two rare pictures that one run chose over ordinary ones are never within three cells of each
+// other, and neither is next to a cell that held a rare picture.
+pub proof fn rare_pictures_keep_apart(tile_set: TileSet, grid: Grid, at: Position, near: Position) {
+  spec distance = max((near.x - at.x).abs(), (near.y - at.y).abs())
+
+  require 1 <= distance <= 3 and grid.has(at) and grid.has(near)
+  require is_rare_by_choice(tile_set, grid, at, fix(tile_set, grid).grid[at])
+
+  claim not is_rare_by_choice(tile_set, grid, near, fix(tile_set, grid).grid[near])
+  claim distance > 1 or not grid[near].tile.is_rare
+
+  outcome = fix(tile_set, grid)
+  chosen_at_a_spot(tile_set, grid, at, outcome.grid[at], outcome.not_drawn.get(at))
+  if is_rare_by_choice(tile_set, grid, near, outcome.grid[near]) {
+    chosen_at_a_spot(tile_set, grid, near, outcome.grid[near], outcome.not_drawn.get(near))
+    scatter.spots_keep_apart(at, near)
+  }
+}
+
+// True if the cell now has a new rare picture, where an ordinary one would have done just as well.
+spec fn is_rare_by_choice(tile_set: TileSet, grid: Grid, at: Position, now: Cell) -> Bool {
+  was = grid.get(at) else return false
+  now != was and now.tile.is_rare and any tile in tile_set.of_kind(was.tile.kind) {
+    not tile.is_rare
+      and tile.looseness() == now.tile.looseness()
+      and (suits(tile_set, tile, grid, at)
+        or (lacks_picture(tile_set, grid, at) and can_stand_in(tile_set, tile, grid, at)))
+  }
+}
+
 // In a fresh sketch, two cells side by side that choose among the same pictures get different ones,
 // given three along an edge, right to its ends, or five in the open. That goes for stand-ins too.
+// Rare pictures only count where there's no ordinary one.
 pub proof fn a_fresh_sketch_never_repeats(tile_set: TileSet, grid: Grid, at: Position, side: Side) {
   require side is :e | :s and grid.has(at) and grid.has(at.step(side))
 
@@ -184,23 +217,23 @@ pub proof fn a_fresh_sketch_never_repeats(tile_set: TileSet, grid: Grid, at: Pos
       and (cell.tile.kind != kind or (cell.tile.fit is none and not cell.is_pinned))
   }
 
+  spec choices = usual(best_fits(tile_set.of_kind(kind), wanted))
+
   require grid[at.step(side)].tile.kind == kind
-    and best_fits(tile_set.of_kind(kind), next_wanted) == best_fits(tile_set.of_kind(kind), wanted)
-  require variety.are_enough(
-    best_fits(tile_set.of_kind(kind), wanted).size,
-    shape,
-    next_shape,
-    side,
-  )
+    and usual(best_fits(tile_set.of_kind(kind), next_wanted)) == choices
+  require variety.are_enough(choices.size, shape, next_shape, side)
 
   claim fix(tile_set, grid).grid[at].tile.code != fix(tile_set, grid).grid[at.step(side)].tile.code
 
   next = at.step(side)
   outcome = fix(tile_set, grid)
-  choices = best_fits(tile_set.of_kind(kind), wanted)
   (first, second) = (Neighborhood.of(tile_set, grid, at), Neighborhood.of(tile_set, grid, next))
   prove is_as_judged(tile_set, grid, at, outcome.grid[at], outcome.not_drawn.get(at))
   prove is_as_judged(tile_set, grid, next, outcome.grid[next], outcome.not_drawn.get(next))
+  prove every tile in choices {
+    tile.kind == kind and tile_set.has(tile) and tile.fit is not none
+  }
+
   prove every tile in choices {
     every _, cell in grid { cell.tile.code != tile.code }
   }
@@ -209,9 +242,30 @@ pub proof fn a_fresh_sketch_never_repeats(tile_set: TileSet, grid: Grid, at: Pos
     not variety.is_beside(first, tile) and not variety.is_beside(second, tile)
   }
 
-  variety.neighbors_differ(choices, first, second, side)
-  prove outcome.grid[at].tile == variety.choose(choices, first)
-  prove outcome.grid[next].tile == variety.choose(choices, second)
+  (best, next_best) =
+    (best_fits(tile_set.of_kind(kind), wanted), best_fits(tile_set.of_kind(kind), next_wanted))
+  prove judge(first).new_tile == outcome.grid[at].tile
+  prove judge(second).new_tile == outcome.grid[next].tile
+  varied_but_at_a_spot(best, choices, first, outcome.grid[at].tile)
+  varied_but_at_a_spot(next_best, choices, second, outcome.grid[next].tile)
+  is_chosen = is_mixed(best) and outcome.grid[at].tile.is_rare
+  is_next_chosen = is_mixed(next_best) and outcome.grid[next].tile.is_rare
+  if is_chosen and is_next_chosen { scatter.spots_keep_apart(at, next) }
+  if not is_chosen and not is_next_chosen {
+    variety.neighbors_differ(choices, best, first, next_best, second, side)
+  }
+
+  prove outcome.grid[at].tile != outcome.grid[next].tile
+  codes_differ(tile_set, outcome.grid[at].tile, outcome.grid[next].tile)
+}
+
+// Returns the ordinary pictures, or all of them if they're all rare.
+spec fn usual(choices: [Frozen<Tile>]) -> [Frozen<Tile>] {
+  claim every tile in result { choices.has(tile) }
+  claim if are_distinct(choices) { are_distinct(result) }
+
+  has_both = (any tile in choices { tile.is_rare }) and any tile in choices { not tile.is_rare }
+  if has_both { choices.filter(tile => not tile.is_rare) } else { choices }
 }
 
 // Returns the shape that a cell's picture is chosen for, which is the plain one for a stand-in.
@@ -299,14 +353,18 @@ fn best_tile(place: Neighborhood, shape: Shape) -> Frozen<Tile>? {
 // Chooses among interchangeable pictures.
 fn choose(choices: [Frozen<Tile>], place: Neighborhood) -> Frozen<Tile> {
   require not choices.is_empty()
+  claim choices.has(result)
+  claim if is_mixed(choices) and result.is_rare {
+    scatter.is_spot(place.at) and every side: Side { place.around[Int(side)]?.tile.is_rare != true }
+  }
 
-  if not is_mixed(choices) { return variety.choose(choices, place) }
-  rare = choices.filter(tile => tile.is_rare)
+  if not is_mixed(choices) { return variety.choose(choices, choices, place) }
   if scatter.is_spot(place.at) and not Side.all.any(side => has_rare_on(place, side)) {
+    rare = choices.filter(tile => tile.is_rare)
     return rare[place.at.roll(:rare_picture, rare.size)]
   }
 
-  variety.choose(choices.filter(tile => not tile.is_rare), place, passed_over: rare)
+  variety.choose(choices.filter(tile => not tile.is_rare), choices, place)
 }
 
 fn is_mixed(choices: [Frozen<Tile>]) -> Bool {
@@ -316,6 +374,8 @@ fn is_mixed(choices: [Frozen<Tile>]) -> Bool {
 // Whether the neighbor holds a rare picture, or can get no other, whatever lies beyond it. One that
 // lies two or three cells away can't count, or typing it would affect cells that far off.
 fn has_rare_on(place: Neighborhood, side: Side) -> Bool {
+  claim result or place.around[Int(side)]?.tile.is_rare != true
+
   neighbor = place.around[Int(side)] else return false
   if neighbor.tile.is_rare { return true }
   pictures = place.tile_set.of_kind(neighbor.tile.kind)

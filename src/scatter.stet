@@ -4,8 +4,9 @@
 // on position alone, and keep their distance whatever the level holds.
 import ./grid { Position }
 
-// No two spots are within this many cells of each other, across or down.
-const clearance = 3
+// The steps to the other cells of the 7 by 7 square around a cell.
+const nearby =
+  List.filled_by(49, index => (index % 7 - 3, index / 7 - 3)).filter(step => step != (0, 0))
 
 // Every position draws a turn. Those in the first eighth then each become a spot, in that order,
 // unless one nearby already has. That makes a spot of about one in 32, along any row or column too.
@@ -14,17 +15,19 @@ const last_turn = turns / 8
 
 pub fn is_spot(at: Position) -> Bool {
   turn = at.roll(:turn, turns)
-  if turn > last_turn { return false }
-  for dy in -clearance..=clearance {
-    for dx in -clearance..=clearance {
-      if dx == 0 and dy == 0 { continue }
-      other = Position { x: at.x + dx, y: at.y + dy }
-      other_turn = other.roll(:turn, turns)
+  turn <= last_turn and nearby.all(((dx, dy)) => {
+    other = Position { x: at.x + dx, y: at.y + dy }
+    other_turn = other.roll(:turn, turns)
 
-      // Two that draw the same turn both go without.
-      if other_turn == turn or (other_turn < turn and is_spot(other)) { return false }
-    }
-  }
+    // Two that draw the same turn both go without.
+    other_turn > turn or (other_turn < turn and not is_spot(other))
+  })
+}
 
-  true
+pub proof fn spots_keep_apart(first: Position, second: Position) {
+  require first != second and (first.x - second.x).abs() <= 3 and (first.y - second.y).abs() <= 3
+  claim not (is_spot(first) and is_spot(second))
+
+  prove nearby.has((second.x - first.x, second.y - first.y))
+  prove nearby.has((first.x - second.x, first.y - second.y))
 }

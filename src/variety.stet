@@ -8,11 +8,11 @@ import ./grid { Neighborhood, Position }
 import ./shapes { Shape, Side, edges }
 import ./tiles { Tile }
 
-// `passed_over` are pictures that fit just as well, which this cell isn't to get.
+// `choices` are those of the `interchangeable` pictures that this cell may get.
 pub fn choose(
   choices: [Frozen<Tile>],
+  interchangeable: [Frozen<Tile>],
   place: Neighborhood,
-  passed_over: [Frozen<Tile>] = [],
 ) -> Frozen<Tile> {
   require not choices.is_empty()
   claim choices.has(result)
@@ -30,7 +30,7 @@ pub fn choose(
 
   // The designer has put that picture next door, so take one that isn't there or planned there.
   planned_beside = plan.rivals
-    .filter(side => is_unsettled(choices, place, side) and is_unsettled(passed_over, place, side))
+    .filter(side => is_unsettled(interchangeable, place, side))
     .map(side => (plan.choice(place.at.step(side)), plan.shape.runs_toward(side)))
 
   // Two new neighbors that both leave the plan may well meet, if they have few pictures. So for a

@@ -3,7 +3,9 @@ part of variety
 
 pub proof fn neighbors_differ(
   choices: [Frozen<Tile>],
+  first_all: [Frozen<Tile>],
   first: Neighborhood,
+  second_all: [Frozen<Tile>],
   second: Neighborhood,
   side: Side,
 ) {
@@ -19,7 +21,7 @@ pub proof fn neighbors_differ(
       and not is_beside(second, tile)
   }
 
-  claim choose(choices, first).code != choose(choices, second).code
+  claim choose(choices, first_all, first).code != choose(choices, second_all, second).code
 
   (plan, next_plan) = (Plan.of(choices, first.shape), Plan.of(choices, second.shape))
   prove plan.shape.runs_toward(side) and next_plan.shape.runs_toward(back)
