@@ -228,12 +228,10 @@ pub proof fn a_fresh_sketch_never_repeats(tile_set: TileSet, grid: Grid, at: Pos
   next = at.step(side)
   outcome = fix(tile_set, grid)
   (first, second) = (Neighborhood.of(tile_set, grid, at), Neighborhood.of(tile_set, grid, next))
+
+  // Each cell is judged by itself, and no picture that it could get is anywhere in the sketch.
   prove is_as_judged(tile_set, grid, at, outcome.grid[at], outcome.not_drawn.get(at))
   prove is_as_judged(tile_set, grid, next, outcome.grid[next], outcome.not_drawn.get(next))
-  prove every tile in choices {
-    tile.kind == kind and tile_set.has(tile) and tile.fit is not none
-  }
-
   prove every tile in choices {
     every _, cell in grid { cell.tile.code != tile.code }
   }
@@ -256,7 +254,6 @@ pub proof fn a_fresh_sketch_never_repeats(tile_set: TileSet, grid: Grid, at: Pos
   }
 
   prove outcome.grid[at].tile != outcome.grid[next].tile
-  codes_differ(tile_set, outcome.grid[at].tile, outcome.grid[next].tile)
 }
 
 // Returns the ordinary pictures, or all of them if they're all rare.

@@ -27,7 +27,4 @@ pub fn is_spot(at: Position) -> Bool {
 pub proof fn spots_keep_apart(first: Position, second: Position) {
   require first != second and (first.x - second.x).abs() <= 3 and (first.y - second.y).abs() <= 3
   claim not (is_spot(first) and is_spot(second))
-
-  prove nearby.has((second.x - first.x, second.y - first.y))
-  prove nearby.has((first.x - second.x, first.y - second.y))
 }

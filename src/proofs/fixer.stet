@@ -38,8 +38,3 @@ proof fn varied_but_at_a_spot(
       and choices.has(chosen)
   }
 }
-
-proof fn codes_differ(tile_set: TileSet, first: Frozen<Tile>, second: Frozen<Tile>) {
-  require tile_set.has(first) and tile_set.has(second) and first != second
-  claim first.code != second.code
-}
