@@ -8,7 +8,8 @@ borders of rooms. It varies interchangeable pictures, and lists the shapes that 
 
 It exits with 0 if all is well, with 1 if a shape isn't drawn or `--check` found a tile to replace,
 and with 2 if a file can't be used. Such a file is left alone, and other levels are still corrected.
-It also exits with 2 if its report can't be written, though the levels are corrected as usual.
+It also exits with 2 if its report can't be written, though the levels are corrected as usual. A
+read-only level is only refused if it needs changes.
 
 To build it and try the example:
 
@@ -49,7 +50,22 @@ In a fresh sketch, three pictures never repeat side by side along a straight edg
 in the open, as long as both cells choose among the same pictures. A new tile also avoids the
 pictures of the finished tiles beside it. There, two new tiles can still repeat each other, since
 neither can see beyond the other. Along an edge, four pictures without a `?` fill any gap. Stand-ins
-are varied in the same way.
+are varied in the same way. Where some pictures are rare, all of this counts just the ordinary ones.
+
+### Rare pictures
+The word `rare` goes straight after the shape, before any decoration, and never on a `sketch`:
+
+    wF  water  blocked  middle rare
+    L8  water  blocked  n rare +lily
+
+A rare picture fits just where it would without the word, which only matters in the choice among
+interchangeable pictures or stand-ins. If they're all rare, they're varied like any others. If some
+are ordinary, about one cell in 32 gets a rare one, and the rest get the ordinary ones.
+
+Those cells are scattered, and never within three cells of each other, whatever their terrain or
+room. Nor is a rare picture chosen next to one that's already there, or next to a cell that plainly
+can get no other. But it can land two or three cells from one that you typed, since an edit never
+affects more than the next cell. It can also land near a cell that has only rare pictures.
 
 ### Joins
 A line of three words, anywhere in the tile set, lets one terrain run on into another:
@@ -118,7 +134,9 @@ a run can't panic or run out of memory, but a level is only saved once its whole
 - Editing one cell changes the outcome only for that cell and the eight around it.
 - Where all cells of a kind are unpinned `sketch` tiles, two side by side that choose among the same
   pictures get different ones, given three along an edge, right to its ends, or five in the open.
-  That goes for stand-ins too.
+  That goes for stand-ins too, and counts just the ordinary pictures if there are any.
+- Two rare pictures that one run chose over ordinary ones are never within three cells of each
+  other, and neither is next to a cell that held a rare picture.
 
 **Writing**
 - The corrected text is a valid level, and reads back as exactly the tiles that the fixer chose. So
@@ -139,15 +157,19 @@ Stet's `io.update` to do the saving.
 - That a valid tile set is accepted and a faulty one refused, and every mistake's wording and line.
 - How a finding is worded and printed, with its room, row, column and the spelling of its shape, and
   so that adding a listed line makes a picture that fits.
-- That a tile set with no joins or names gives the results that it gave before there were any.
+- That a tile set with no joins or names, or with no rare pictures, gives the results that it gave
+  before there were any.
+- That rare pictures do turn up, how often and how evenly, and that one isn't chosen next to a cell
+  that can only get a rare one. That pictures which are all rare are varied like any others.
 - That columns stay lined up, that pictures are used about equally, and variety beside finished
   tiles.
 - The command line, the exit codes, a report that can't be written, and that level files are
   independent.
-- That the corrected text does get saved, that a level that needs no change isn't rewritten, and
-  that only root replaces a read-only one.
+- That the corrected text does get saved, that a level that needs no change isn't rewritten and
+  passes even if it's read-only, and that only root replaces a read-only one. An ordinary user is
+  only simulated.
 - Saving under kills, power cuts, disk failures, two runs at once and an editor's save meanwhile.
 
 Generated tile sets and levels are compared with a plain model, from text to text, with joins,
-names, codes of several widths, mixed spacing and rooms in any arrangement. A level of a million
-cells takes a second or two, and 300 to 350 MB.
+names, rare pictures, codes of several widths, mixed spacing and rooms in any arrangement. A level
+of a million cells takes a second or two, and 300 to 350 MB.
