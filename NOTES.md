@@ -19,7 +19,8 @@
    whole or not at all, and a file with a mistake in it is left alone.
 7. An edge that names a terrain is never put against another, and is only left there if it's pinned
    or listed.
-8. A tile set with no joins or names gives exactly the results that it gave before there were any.
+8. A tile set with no joins, names or rare pictures gives exactly the results that it gave before
+   there were any.
 9. In a fresh sketch, two rare pictures that were each chosen over an ordinary one are never within
    three cells of each other.
 10. A tile set with no rare pictures gives exactly the tiles that it gave before there were any.
