@@ -111,56 +111,61 @@ the right and Y downward. Rooms that touch are joined. A `!` after a code pins t
     w5! ..
 
 ## What's proved and what's tested
-These are proved for every tile set and level, of a run that gets to its end. It isn't proved that
-a run can't panic or run out of memory, but a level is only saved once its whole repair is ready.
+The rules below are proved for every tile set and level, as long as the run finishes. It isn't
+proved that a run can't crash or run out of memory, but a level is only saved once all of its
+corrections are ready. Here, a cell's pictures are those with its terrain, ground and decoration.
 
 **Reading**
 - A tile set that's accepted has a tile or a join for each line, just as it's written, and no
-  others. Each tile is found under its own code. A terrain counts as named exactly when a tile
-  names it.
+  others. Each tile is found under its own code.
 - A level is accepted exactly when it has a room, each room has a proper heading and rows of one
   length, no rooms overlap and every code is known. Each cell then lies where the file puts it.
 
 **Fixing**
 - No cell changes its terrain, its decoration, its pin or whether it can be walked on.
 - Pinned tiles and tiles that already fit are kept.
-- Every tile that isn't pinned ends up fitting its neighbors, unless the tile set has no picture for
-  it. Exactly those cells are marked as not drawn, with the shape and the names that they need.
+- Every tile that isn't pinned ends up fitting its neighbors, unless none of the cell's pictures
+  fits. Exactly those cells are marked as not drawn, with the shape and the names that they need.
 - Such a cell ends up with a stand-in if there's one. Its tile is kept if it's already a stand-in,
   or if there's none.
 - An edge or corner that names a terrain is never put against another, and is only left there if
   it's pinned or marked as not drawn.
 - A new tile has the fewest `?` sides of those that fit, or of the stand-ins if none does.
 - Editing one cell changes the outcome only for that cell and the eight around it.
-- Where all cells of a kind are unpinned `sketch` tiles, two side by side that choose among the same
-  pictures get different ones, given three along an edge, right to its ends, or five in the open.
-  That goes for stand-ins too, and counts just the ordinary pictures if there are any.
-- Two rare pictures that one run chose over ordinary ones are never within three cells of each
-  other, and neither is next to a cell that held a rare picture.
+- In a fresh sketch, two cells side by side get different pictures if they choose among the same
+  ones and there are enough: three along an edge, right to its ends, or five in the open. That goes
+  for stand-ins too. Rare pictures only count if there's no ordinary one. Fresh means that every
+  cell in the level with that terrain, ground and decoration is an unpinned `sketch` tile.
+- A rare picture that's chosen over an ordinary one is never next to a rare one that was there
+  before, or within three cells of another that the same run chose that way. It can still land two
+  or three cells from one that was there before, or right next to a new one in a cell that had only
+  rare pictures to choose from.
 
 **Writing**
 - The corrected text is a valid level, and reads back as exactly the tiles that the fixer chose. So
   all of the above holds of the file.
 - Only the codes of replaced tiles change, and the spaces after them. If no tile is replaced, the
-  text is the same, and so it is after a second run.
-- There's one finding for each cell that's replaced and one for each that's not drawn, in the file's
-  order, with its line number and its codes or its shape. A new stand-in has both, in that order.
+  text stays the same. A second run never changes it.
+- The report is made from a list that has each replaced cell once and each cell that's not drawn
+  once, in the file's order, with the right line number and codes or shape. A cell with a new
+  stand-in is there as replaced, and then as not drawn. Printing that list is only tested.
 - Nothing is saved but the corrected text of the level that was just read, so a level with a mistake
   is left alone. `--check` writes no file.
 
-The proofs take the meaning of a file from src/layout.stet, the end of src/lines.stet and the spec
-functions in src/tiles.stet. They take that of a fitting tile and a stand-in from `suits` and
-`can_stand_in` in src/grid.stet, which look up joins and names just as the code does. They rely on
-Stet's `io.update` to do the saving.
+For the proofs, what a file means is defined in src/layout.stet, the end of src/lines.stet and the
+spec functions in src/tiles.stet. A fitting tile and a stand-in are defined by `suits` and
+`can_stand_in` in src/grid.stet. The proofs rely on Stet's `io.update` to do the saving.
 
 **Only tested**
+- Which way each side points, that a join goes one way and doesn't chain, and which terrains count
+  as named. The proofs look these up with the program's own code, so they'd share a mistake there.
 - That a valid tile set is accepted and a faulty one refused, and every mistake's wording and line.
-- How a finding is worded and printed, with its room, row, column and the spelling of its shape, and
-  so that adding a listed line makes a picture that fits.
+- That the report is printed in full, with the right totals, rooms, rows, columns and wording, and
+  that adding a `not drawn` line to the tile set makes a picture that fits.
 - That a tile set with no joins or names, or with no rare pictures, gives the results that it gave
   before there were any.
 - That rare pictures do turn up, how often and how evenly, and that one isn't chosen next to a cell
-  that can only get a rare one. That pictures which are all rare are varied like any others.
+  that plainly can get only a rare one. That pictures which are all rare are varied like any others.
 - That columns stay lined up, that pictures are used about equally, and variety beside finished
   tiles.
 - The command line, the exit codes, a report that can't be written, and that level files are
