@@ -1,12 +1,7 @@
 # Notes
 
 ## Open questions about the spec
-- **May an edit reach three cells, to keep rare pictures apart?** The ticket wants no new rare
-  picture within three cells of any other, but SPEC.md lets an edit affect only the next cell. Both
-  can't hold, since typing a fish would have to take away a new one three cells off. We kept rule 4.
-  So a new rare picture can land two or three cells from one that was typed, or whose room was
-  moved. It can also land near a cell that has only rare pictures to choose from, even next to it,
-  if that depends on what lies two or more cells away.
+None.
 
 ## Rules that must always hold
 1. No cell changes its terrain, or whether it can be walked on.
@@ -89,6 +84,9 @@
   cells with this choice, and each rare picture is used about equally.
 - A spot gets an ordinary picture, even a repeat, if any of the eight cells around it holds a rare
   one, of any terrain and whether or not it fits, or plainly has only rare ones to choose from.
+- A new rare picture can land two or three cells from one that was typed, or whose room was moved,
+  since rule 4 lets no edit reach that far. It can also land near a cell that has only rare pictures
+  to choose from, even next to it, if that depends on what lies two or more cells away.
 - The other cells get the ordinary pictures, and only those count toward the rules on repeats.
 
 **Saving**
