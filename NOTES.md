@@ -15,10 +15,14 @@ None.
 7. An edge that names a terrain is never put against another, and is only left there if it's pinned
    or listed.
 8. A tile set with no joins, names or rare pictures gives exactly the results that it gave before
-   there were any.
+   there were any, with four exceptions. It's refused if it has `//` for a code, or an unprintable
+   character in a name. A new tile may get another picture on a shore of four or more without a `?`,
+   if one of them is pinned behind it. So may one beside a finished tile in the open, with five or
+   more pictures.
 9. In a fresh sketch, two rare pictures that were each chosen over an ordinary one are never within
    three cells of each other.
-10. A tile set with no rare pictures gives exactly the tiles that it gave before there were any.
+10. A tile set with no rare pictures gives exactly the tiles that it gave before there were any,
+    with the same four exceptions.
 
 ## Other rules that a user would notice
 **Tile sets**

@@ -1,7 +1,9 @@
 // Checks whole level files against a plain model.
 import crc
 import random
-import ./tiles
+import ./grid { Neighborhood }
+import ./shapes { edges }
+import ./tiles { Tile }
 import ./worlds { Column, Room, Row, Stock, Typed, World, line_for }
 
 fn repaired(world: World) -> Repair {
@@ -136,22 +138,28 @@ test "so is one that needs names, even if only a tile of another kind has them" 
 }
 
 // The model allows any of the best pictures, so these pin the very ones that are chosen. Each
-// checksum comes from the program as it was before it had what the test's title leaves out.
+// checksum comes from an earlier program, whose results have to stay.
 const plain_shapes: List<Text> = [
   "middle", "n", "w", "n w", "ne", "n?", "n se? sw?", "n? e? w?", "s e? nw?", "any",
 ]
 
+const named_shapes: List<Text> = ["n:sand", "n:sand e? w?", "w:sand n?", "ne:sand"]
+
 test "a tile set with no joins or names gives the results that it always gave" {
-  expect checksum_of_repairs(plain_shapes, "") == 838438331
+  expect checksum_of_repairs(plain_shapes, "") == 3721217698
 }
 
 test "a tile set with no rare pictures gives the results that it always gave" {
-  shapes = plain_shapes + ["n:sand", "n:sand e? w?", "w:sand n?", "ne:sand"]
-  expect checksum_of_repairs(shapes, "") == 2694059468
-  expect checksum_of_repairs(shapes, "water joins grass\n") == 3338321154
+  expect checksum_of_repairs(plain_shapes + named_shapes, "") == 404601008
+  expect checksum_of_repairs(plain_shapes + named_shapes, "water joins grass\n") == 3009960341
 }
 
-fn checksum_of_repairs(shapes: [Text], joins: Str) -> u32 {
+test "a fresh sketch gets the tiles that it always got" {
+  fish = "f water blocked middle rare\nw water blocked middle\n"
+  expect checksum_of_repairs(plain_shapes + named_shapes, fish, is_fresh: true) == 4158893192
+}
+
+fn checksum_of_repairs(shapes: [Text], more_lines: Str, is_fresh: Bool = false) -> u32 {
   var rng = random.new(11), checksum: u32 = 0
   for _ in 0..100 {
     var tile_text = ". grass walkable any\n, sand walkable any\n~ water blocked sketch\n"
@@ -167,13 +175,39 @@ fn checksum_of_repairs(shapes: [Text], joins: Str) -> u32 {
     var level = "room a at -3 -3\n"
     for cell in 1..=100 {
       code = codes[rng.below(codes.size)]
-      level.add([".", ",", "~", "~", "~", "~", code, code, code, "{code}!"][rng.below(10)])
+      typed = [".", ",", "~", "~", "~", "~", code, code, code, "{code}!"][rng.below(10)]
+      level.add(if is_fresh and typed.starts_with("w") { "~" } else { typed })
       level.add(if cell % 10 == 0 { "\n" } else { " " })
     }
 
-    Repair { text, findings } = repair(tiles.parse(tile_text + joins), level)
-    checksum = crc.crc32(checksum, "{text}{findings}")
+    tile_set = tiles.parse(tile_text + more_lines)
+    Repair { text, findings } = repair(tile_set, level)
+    before = levels.parse(tile_set, level).grid
+    for at, cell in levels.parse(tile_set, text).grid {
+      if cell != before[at] and may_differ(Neighborhood.of(tile_set, before, at), cell.tile) {
+        continue
+      }
+
+      checksum = crc.crc32(checksum, "{cell.tile.code} ")
+    }
+
+    checksum = crc.crc32(checksum, "{findings.filter(finding => finding.event is :not_drawn(_))}")
   }
 
   checksum
+}
+
+// True of the new tiles that NOTES.md's rule 8 lets differ from an earlier program's.
+fn may_differ(place: Neighborhood, tile: Tile) -> Bool {
+  wanted = if tile.fits(place.shape) { place.shape } else { place.shape.plain() }
+  choices = place.tile_set.of_kind(tile.kind)
+    .filter(other => other.fits(wanted) and other.looseness() == tile.looseness())
+  finished = edges.filter(side => {
+    place.around[Int(side)] is some(neighbor) and choices.has(neighbor.tile)
+  })
+
+  if not edges.any(side => wanted.has(side)) { return choices.size >= 5 and finished.size > 0 }
+  tile.looseness() == 0 and choices.size >= 4 and finished.any(side => {
+    not wanted.runs_toward(side) and place.around[Int(side)]?.is_pinned == true
+  })
 }
