@@ -322,6 +322,15 @@ test "a rare picture can stand in, and no line that's listed says 'rare'" with s
   with_tool(() => expect_check(tiles, level, report))
 }
 
+// Expects this line number and message about the tile set, and an untouched level.
+fn expect_refusal(tiles: Str, level: Str, complaint: Str) {
+  write_file("tiles", tiles)
+  write_file("level", level)
+  expect run_command("tiles level")
+    == CommandResult { exit_code: 2, stderr: "tilefix: tiles:{complaint}\n" }
+  expect read_file("level") == level
+}
+
 test "a tile set with a wrong join, name or 'rare' is refused, and no level is touched"
     with scenarios {
   (tiles, complaint) = each(
@@ -341,12 +350,42 @@ test "a tile set with a wrong join, name or 'rare' is refused, and no level is t
   )
 
   with_tool(() => {
-    write_file("tiles", "~~ water blocked sketch\n{tiles}")
-    write_file("level", "room a at 0 0\n~~\n")
-    expect run_command("tiles level")
-      == CommandResult { exit_code: 2, stderr: "tilefix: tiles:{complaint}\n" }
-    expect read_file("level") == "room a at 0 0\n~~\n"
+    expect_refusal("~~ water blocked sketch\n{tiles}", "room a at 0 0\n~~\n", complaint)
   })
+}
+
+test "a tile set that has '//' for a code is refused, so no row vanishes" with scenarios {
+  tiles = """
+    .. grass walkable any
+    // slope walkable any  // the ramp
+    ~~ water blocked sketch
+    w8 water blocked n
+    w5 water blocked middle
+    """
+  level = "room a at 0 0\n.. ..\n// ..\n~~ ~~\n"
+  with_tool(() => {
+    expect_refusal(tiles, level, "2: '//' can't be a code, since it begins a comment")
+  })
+}
+
+test "every other comment stays a comment, in both kinds of file" with scenarios {
+  tiles = """
+    // The walkable tiles
+    .. grass walkable any // slope walkable any
+    //
+    // // slope walkable any
+    // w9 water blocked n
+    //w7 water blocked n
+    // todo: water blocked n:sand w
+    ~~ water blocked sketch
+    w8 water blocked n
+    """
+  report = """
+    level:4: room a, row 2, column 1: would replace ~~ with w8
+    level:4: room a, row 2, column 2: would replace ~~ with w8
+    level: 2 tiles to replace, 0 not drawn
+    """
+  with_tool(() => expect_check(tiles, "room a at 0 0\n.. ..\n// .. ..\n~~ ~~\n", report))
 }
 
 test "rooms in different files are never joined, and may overlap" with scenarios {
