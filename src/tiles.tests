@@ -1,4 +1,5 @@
 import ./lines { Mistake }
+import ./worlds { Ending, Gap, Stock, World }
 
 const sample = """
   // code terrain ground shape
@@ -125,4 +126,52 @@ test "a mistake that needs the whole file is reported only if there's no other, 
   for line in early {
     expect parse(file + line) fails Mistake { line_number: 5, .. }
   }
+}
+
+test "no tile's line is lost for a comment, but one can still be commented out" (
+  world: World,
+  stock: Stock,
+  indent: Gap?,
+  gap: Gap,
+  ending: Ending,
+) {
+  picture = world.pictures()[Int(stock)]
+  start = if indent is some(blanks) { " ".repeat(blanks.spaces) + blanks.rest } else { "" }
+  space = " ".repeat(gap.spaces) + gap.rest
+  rest = "{space}{picture.line}{if ending.has_gap { space[..] } else { "" }}{ending.text}"
+  others = world.tile_text()
+  for before in ["", "\u{feff}", others] {
+    expect parse("{before}{start}//{rest}{others}") fails Mistake { line_number, message }
+      and line_number == before.count("\n") + 1
+      and message.contains("'//' can't be a code")
+  }
+
+  code = picture.code.text
+  for comment in ["//{code}", "//{space}{code}", "//{space}//", "///"] {
+    expect parse("{start}{comment}{rest}{others}") == parse(others)
+  }
+}
+
+test "a line with '//' for a code is refused whatever terrains it names" {
+  shape = each("n:lava", "n:slope", "n:grass", "n:a\u{200f}")
+  expect parse("a grass walkable any\nslope joins grass\n// slope walkable {shape}") fails Mistake {
+    line_number: 3,
+    message,
+  } and message.contains("'//' can't be a code")
+}
+
+test "a comment that's nearly a tile's line stays a comment" {
+  words = each(
+    "slope walkable",
+    "slope walkable // any",
+    "slope open any",
+    "slope walkable any more",
+    "slope walkable any +",
+    "slope walkable n n",
+    "slope walkable n ne",
+    "slope walkable n:",
+    "slope walkable sketch rare",
+    "slope joins grass",
+  )
+  expect parse("// {words}\n{sample}") == parse(sample)
 }
