@@ -29,6 +29,8 @@ None.
 - Both kinds of file are plain text in formats of our own, which README.md describes.
 - A word that begins with `//` is a comment, and never a code. A row that begins with one is skipped
   without a warning, and the rows below are corrected as if they lay one higher.
+- A tile set is refused at a line whose first word is exactly `//`, if it would be a well-formed
+  tile's line with another code. The names on it aren't checked, so it may even name its own terrain.
 - A code is any other word but `room`, without a `!` or a control character.
 - A decoration is part of a picture, such as a lily on water, and is named in the tile set.
 - A shape can't name a corner at the end of one of its edges, since the edge covers it.

@@ -32,6 +32,10 @@ line for each tile, with its code, terrain, ground, shape and perhaps a decorati
     L5  water  blocked   middle +lily
     ==  water  walkable  n? s?          // a bridge
 
+So no code can begin with `//`. A line such as `// slope walkable any`, which would be a tile's with
+another code in place of the `//`, is refused. Every other comment stays a comment, with no warning.
+That includes `//s slope walkable any`, and any row of a level that begins with `//`.
+
 | Shape | The picture fits where |
 |-|-|
 | `n` `e` `s` `w` | another terrain lies on these sides, and on no side that isn't named |

@@ -6,7 +6,9 @@ const byte_order_mark = "\u{feff}"
 
 // `offset` counts bytes from the start of the file.
 pub data Word { text: Str, offset: Int }
-pub data Line { number: Int, words: List<Word> }
+
+// `text` is the whole line, with any comment.
+pub data Line { number: Int, text: Str, words: List<Word> }
 
 // Something that a person has to correct in a file.
 pub data Mistake { line_number: Int, message: Text }
@@ -60,7 +62,7 @@ pub Lines is Iterator {
 
     @offset = end + 1
     @done += 1
-    Line { number: @done, words }
+    Line { number: @done, text: @file[start..end], words }
   }
 }
 

@@ -1,7 +1,7 @@
 // A tile set, which has a line for each tile:
 //   CODE TERRAIN walkable|blocked SHAPE... [rare] [+DECORATION]
 // Among them may be joins: TERRAIN joins TERRAIN
-import ./lines { Line, is_word, line_count, words_on }
+import ./lines { Line, Mistake, is_word, line_count, words_on }
 import ./shapes { Border, Fit, Names, Shape, Side, adjoining_edges }
 
 // In a level, this word begins a room, and this mark after a code pins the tile.
@@ -136,7 +136,11 @@ pub fn parse(file: Str) -> TileSet {
     invariant _rest.file == file and tile_set.is_from_lines(file, _rest.done)
     invariant every done in 0.._rest.done { tile_set.has_line(words_on(file, done)) }
 
-    if line.words.is_empty() { continue }
+    if line.words.is_empty() {
+      check_comment(line)
+      continue
+    }
+
     if join_on(line) is some((terrain, other)) {
       if terrain == other { fail line.mistake("'{terrain}' can't join itself") }
       tile_set.add_join(terrain, other)
@@ -144,6 +148,7 @@ pub fn parse(file: Str) -> TileSet {
     }
 
     tile = parse_tile(line)
+    check_names(line, tile)
     if tile_set.find(tile.code) is not none {
       fail line.mistake("the code '{tile.code}' is defined twice")
     }
@@ -153,6 +158,19 @@ pub fn parse(file: Str) -> TileSet {
 
   tile_set.check_terrains(file)
   tile_set
+}
+
+// Fails if a line without words was meant for a tile with the code `//`. A level would lose every
+// row that began with it.
+fn check_comment(line: Line) {
+  rest = line.text.cut_text("//").1 else return
+  recoded = "code{rest}"
+  for tile_line in lines.of(recoded) {
+    tile = parse_tile(tile_line) catch Mistake(_) { return }
+    if tile.code == "code" {
+      fail line.mistake("'//' can't be a code, since it begins a comment")
+    }
+  }
 }
 
 // Returns the terrain that joins and the one that's joined, or none if the line isn't a join.
@@ -283,12 +301,14 @@ fn parse_tile(line: Line) -> Tile {
   look_end = if decoration is none { words.size } else { words.size - 1 }
 
   (fit, is_rare) = parse_look(line, words[3..look_end])
-  tile = Tile { code, kind: Kind { terrain, ground, decoration }, fit, is_rare }
+  Tile { code, kind: Kind { terrain, ground, decoration }, fit, is_rare }
+}
+
+fn check_names(line: Line, tile: Tile) {
+  terrain = tile.kind.terrain
   if tile.names().any(name => name == terrain) {
     fail line.mistake("a side can't name '{terrain}', which is the tile's own terrain")
   }
-
-  tile
 }
 
 // Reads the words between the ground and the decoration: a shape, and whether it's rare.
