@@ -388,6 +388,27 @@ test "every other comment stays a comment, in both kinds of file" with scenarios
   with_tool(() => expect_check(tiles, "room a at 0 0\n.. ..\n// .. ..\n~~ ~~\n", report))
 }
 
+test "a name that ends in a direction mark is refused, with the mark's number" with scenarios {
+  tiles = ".. grass walkable any\n~~ מים\u{200f} blocked sketch\n"
+  complaint = "2: the name 'מים\\u\{200f}' holds U+200F, which a report can't print"
+  with_tool(() => expect_refusal(tiles, "room a at 0 0\n~~\n", complaint))
+}
+
+test "a code, a room's name or a comment may hold one, and a name a non-joiner" with scenarios {
+  tiles = "// pasted\u{200f}\n~\u{200f} מים blocked sketch +a\u{200c}b // \u{200f}\n"
+  (room, printed) = each(("a", "a"), ("a\u{200f}", "a\u{fffd}"))
+  stdout = """
+    level:2: room {printed}, row 1, column 1: not drawn: מים blocked middle +a\u{200c}b
+    level: 0 tiles replaced, 1 not drawn
+
+    """
+  with_tool(() => {
+    write_file("tiles", tiles)
+    write_file("level", "room {room} at 0 0\n~\u{200f}\n")
+    expect run_command("tiles level") == CommandResult { exit_code: 1, stdout }
+  })
+}
+
 test "rooms in different files are never joined, and may overlap" with scenarios {
   with_tool(() => {
     write_file("bank", "room bank at 0 0\n.. w0!\n")
