@@ -1,4 +1,5 @@
 // These tests run the real main on a simulated machine.
+import arrays
 import file_details
 import sim
 import server/scenarios {
@@ -406,6 +407,79 @@ test "a code, a room's name or a comment may hold one, and a name a non-joiner" 
     write_file("tiles", tiles)
     write_file("level", "room {room} at 0 0\n~\u{200f}\n")
     expect run_command("tiles level") == CommandResult { exit_code: 1, stdout }
+  })
+}
+
+// Has a name in each place where a `not drawn` line can, and one in a join.
+fn tiles_named(names: [Text; 4]) -> Text {
+  [terrain, decoration, faced, joined] = names
+  """
+    t{terrain} joins j{joined}
+    ~ t{terrain} blocked sketch +{decoration}
+    s t{terrain} walkable n:f{faced}
+    , f{faced} walkable any
+    = j{joined} walkable any
+    """
+}
+
+test "a name is refused exactly when a report would change it" {
+  place = each(0..4)
+  for number in u32(0)..0x3000 {
+    char = Char.of(number) else continue
+    if char is ' ' | '\t' | '\r' | '\n' { continue }
+    var names: [Text; 4] = ["a"; 4]
+    names[place] = "a{char}b"
+    file = tiles_named(names)
+    if safe_line(names[place]) == "{names[place]}\n" {
+      expect tiles.parse(file).find("~") is not none
+    } else {
+      expect tiles.parse(file) fails Mistake { line_number, message }
+        and line_number == [1, 2, 3, 1][place]
+        and message.contains("U+{Int(number).hex(4).upper_ascii()}")
+    }
+  }
+}
+
+// Any character, or one that means something in a file or can't be seen.
+type Letter = any_char(Char) | odd(Odd)
+
+table Odd    | text: Str {
+  comment    | "//"
+  colon      | ":"
+  question   | "?"
+  plus       | "+"
+  pin        | "!"
+  quote      | "\"\\"
+  escape     | "\u{1b}"
+  next_line  | "\u{85}"
+  no_break   | "\u{a0}"
+  non_joiner | "\u{200c}"
+  rightward  | "\u{200e}"
+  separator  | "\u{2028}"
+  isolate    | "\u{2067}"
+  order_mark | "\u{feff}"
+  unknown    | "\u{fffd}"
+}
+
+test "a 'not drawn' line, copied as printed and given a code, makes a picture that fits" (
+  letters: [Letter?; 4],
+) with scenarios {
+  tiles = tiles_named(arrays.map(letters, letter => match letter {
+    some(:any_char(char)) => "a{char}"
+    some(:odd(odd)) => "a{odd.text}"
+    none => "a"
+  }))
+
+  with_tool(() => {
+    write_file("tiles", tiles)
+    write_file("level", "room a at 0 0\n, ,\n~ =\n")
+    first = run_command("tiles level")
+    if first.exit_code == 2 { return }
+    line = first.stdout.lines()[0].cut_text("not drawn: ").1 else panic("the sketch is listed")
+    write_file("tiles", "{tiles}\nN {line}")
+    expect run_command("tiles level")
+      == CommandResult { stdout: "level: 1 tile replaced, 0 not drawn\n" }
+    expect read_file("level") == "room a at 0 0\n, ,\nN =\n"
   })
 }
 
