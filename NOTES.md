@@ -23,6 +23,7 @@ None.
    three cells of each other.
 10. A tile set with no rare pictures gives exactly the tiles that it gave before there were any,
     with the same four exceptions.
+11. Any `not drawn` line, copied as printed and given a code, makes a picture that fits.
 
 ## Other rules that a user would notice
 **Tile sets**
@@ -32,6 +33,9 @@ None.
 - A tile set is refused at a line whose first word is exactly `//`, if it would be a well-formed
   tile's line with another code. The names on it aren't checked, so it may even name its own terrain.
 - A code is any other word but `room`, without a `!` or a control character.
+- A tile set is refused at a line where a terrain's or a decoration's name, even in a join or a
+  side, has an unprintable character: one that reports replace with U+FFFD. Codes, room names and
+  comments aren't checked for those.
 - A decoration is part of a picture, such as a lily on water, and is named in the tile set.
 - A shape can't name a corner at the end of one of its edges, since the edge covers it.
 - After `path joins bridge`, anywhere in the file, a path cell takes bridge cells for its own
@@ -61,7 +65,7 @@ None.
 
 **Shapes that aren't drawn**
 - If no picture of a cell's terrain, ground and decoration fits, it's listed on every run, with the
-  names that it needs. Adding that line, with a code, makes a picture that fits.
+  names that it needs.
 - It also gets a stand-in: a picture of that terrain, ground and decoration that names no terrain,
   and would fit if plain sides fitted against everything. A tile that's already one stays, and so
   does any tile if there's none. Otherwise it's chosen by fewest `?` sides and with variety.

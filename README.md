@@ -36,6 +36,10 @@ So no code can begin with `//`. A line such as `// slope walkable any`, which wo
 another code in place of the `//`, is refused. Every other comment stays a comment, with no warning.
 That includes `//s slope walkable any`, and any row of a level that begins with `//`.
 
+The name of a terrain or a decoration can't hold a character that reports replace with U+FFFD: a
+control character, a line separator or an invisible direction mark, such as can come with pasted
+Hebrew or Arabic. The refusal gives the character's number, as in `U+200F`.
+
 | Shape | The picture fits where |
 |-|-|
 | `n` `e` `s` `w` | another terrain lies on these sides, and on no side that isn't named |

@@ -391,7 +391,7 @@ test "every other comment stays a comment, in both kinds of file" with scenarios
 
 test "a name that ends in a direction mark is refused, with the mark's number" with scenarios {
   tiles = ".. grass walkable any\n~~ מים\u{200f} blocked sketch\n"
-  complaint = "2: the name 'מים\\u\{200f}' holds U+200F, which a report can't print"
+  complaint = "2: the name 'מים\\xe2\\x80\\x8f' holds U+200F, which a report can't print"
   with_tool(() => expect_refusal(tiles, "room a at 0 0\n~~\n", complaint))
 }
 

@@ -142,6 +142,7 @@ pub fn parse(file: Str) -> TileSet {
     }
 
     if join_on(line) is some((terrain, other)) {
+      for name in [terrain, other] { check_printable(line, name) }
       if terrain == other { fail line.mistake("'{terrain}' can't join itself") }
       tile_set.add_join(terrain, other)
       continue
@@ -306,9 +307,19 @@ fn parse_tile(line: Line) -> Tile {
 
 fn check_names(line: Line, tile: Tile) {
   terrain = tile.kind.terrain
+  check_printable(line, terrain)
+  for name in tile.names() { check_printable(line, name) }
+  if tile.kind.decoration is some(name) { check_printable(line, name) }
   if tile.names().any(name => name == terrain) {
     fail line.mistake("a side can't name '{terrain}', which is the tile's own terrain")
   }
+}
+
+// Reports replace such a character, so a `not drawn` line would have another name.
+fn check_printable(line: Line, name: Str) {
+  char = name.chars.first_where(char => char.is_unsafe_to_print()) else return
+  number = Int(char).hex(4).upper_ascii()
+  fail line.mistake("the name '{name}' holds U+{number}, which a report can't print")
 }
 
 // Reads the words between the ground and the decoration: a shape, and whether it's rare.

@@ -71,6 +71,9 @@ test "a mistake is refused with its line" {
     ("b water blocked sketch rare", "a sketch tile can't be rare"),
     ("b water blocked sketch rare +lily", "a sketch tile can't be rare"),
     ("b water rare middle", "found 'rare'"),
+    ("b water blocked n:grass\u{200e}", "U+200E"),
+    ("b water blocked any +\u{10fe80}", "U+10FE80"),
+    ("grass\u{61c} joins grass", "U+061C"),
     ("grass joins", "expected CODE TERRAIN"),
     ("grass joins grass too", "found 'grass'"),
     ("grass joins grass", "'grass' can't join itself"),
