@@ -483,6 +483,37 @@ test "a 'not drawn' line, copied as printed and given a code, makes a picture th
   })
 }
 
+test "four shore pictures fill a gap that has one of them pinned behind it" with scenarios {
+  tiles = """
+    .. grass walkable any
+    ~~ water blocked sketch
+    w5 water blocked middle
+    na water blocked n
+    nb water blocked n
+    nc water blocked n
+    nd water blocked n
+    """
+
+  // Each shore picture is its own terrain here, so a repeat along the shore is listed.
+  repeats = """
+    .. grass walkable any
+    w5 water blocked any
+    na a blocked n e s? w?
+    nb b blocked n e s? w?
+    nc c blocked n e? s? w
+    nd d blocked n e s? w?
+    """
+  with_tool(() => {
+    write_file("tiles", tiles)
+    write_file("repeats", repeats)
+    write_file("level", "room a at 0 0\n.. .. ..  ..\nna ~~ ~~  nc\nw5 w5 nd! w5\n")
+    expect run_command("tiles level")
+      == CommandResult { stdout: "level: 2 tiles replaced, 0 not drawn\n" }
+    expect run_command("--check repeats level")
+      == CommandResult { stdout: "level: 0 tiles to replace, 0 not drawn\n" }
+  })
+}
+
 test "rooms in different files are never joined, and may overlap" with scenarios {
   with_tool(() => {
     write_file("bank", "room bank at 0 0\n.. w0!\n")
