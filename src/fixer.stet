@@ -5,7 +5,7 @@ import ./grid {
   Cell, Grid, Neighborhood, Position, can_stand_in, guess_count, only_terrain_matters, suits,
 }
 import ./scatter
-import ./shapes { Shape, Side }
+import ./shapes { Shape, Side, edges }
 import ./tiles { Tile, TileSet, are_distinct }
 import ./variety
 
@@ -254,6 +254,28 @@ pub proof fn a_fresh_sketch_never_repeats(tile_set: TileSet, grid: Grid, at: Pos
   }
 
   prove outcome.grid[at].tile != outcome.grid[next].tile
+}
+
+// Along an edge, two new tiles side by side differ if they choose among the same four or more
+// pictures without a `?`, whatever lies around them.
+pub proof fn a_gap_never_repeats(tile_set: TileSet, grid: Grid, at: Position, side: Side) {
+  spec next = at.step(side)
+
+  require side is :e | :s and grid.has(at) and grid.has(next)
+  require tile_set.has(grid[at].tile) and tile_set.has(grid[next].tile)
+  require fix(tile_set, grid).grid[at] != grid[at] and fix(tile_set, grid).grid[next] != grid[next]
+
+  spec pictures = tile_set.of_kind(grid[at].tile.kind)
+  spec shape = Neighborhood.of(tile_set, grid, at).shape
+  spec next_shape = Neighborhood.of(tile_set, grid, next).shape
+  spec best = best_fits(pictures, shape_wanted(pictures, shape))
+
+  require grid[next].tile.kind == grid[at].tile.kind
+    and best_fits(pictures, shape_wanted(pictures, next_shape)) == best
+  require usual(best).size >= 4 and every tile in best { tile.looseness() == 0 }
+  require any edge in edges { shape.has(edge) }
+
+  claim fix(tile_set, grid).grid[at].tile.code != fix(tile_set, grid).grid[next].tile.code
 }
 
 // Returns the ordinary pictures, or all of them if they're all rare.

@@ -1,4 +1,6 @@
+import random
 import ./drawing { drawn, grid_of }
+import ./grid { Cell, Grid }
 import ./fixer
 import ./repairs
 import ./tiles
@@ -216,6 +218,56 @@ test "a new edge of three or four loose pictures never repeats, whatever lies be
     rows = [".".repeat(size), "~".repeat(size)] + List.filled(size - 2, row)
     expect not has_repeat(site.fixed(rows, letters, "any")[1])
     expect not has_repeat(transposed(site.fixed(transposed(rows), letters, "any"))[1])
+  }
+}
+
+// Lays a long shore that faces `land`, with some of it finished, some of it left over from another
+// shape, and any tile behind it. Returns each shore cell as it was and as it is, and what's behind.
+fn patchy_shore(tile_text: Str, letters: Str, land: Str, facing: Side) -> List<(Cell, Cell, Cell)> {
+  tile_set = tiles.parse("{tile_text}m water blocked middle\nl water blocked any +lily")
+  codes = "{letters}{letters}ml{"~".repeat(2 * letters.size)}"
+  var rng = random.new(2), grid = Grid(), shore = List<(Position, Position)>()
+  for along in -1500..1500 {
+    (x, y) = if facing.dx == 0 { (along, 0) } else { (0, along) }
+    (at, behind) = (Position { x, y }, Position { x: x - facing.dx, y: y - facing.dy })
+    shore.push((at, behind))
+    grid[at.step(facing)] = cell_of(tile_set, land, false)
+    for (place, pins_in_ten) in [(at, 1), (behind, 8)] {
+      index = rng.below(codes.size)
+      grid[place] = cell_of(tile_set, codes[index..=index], rng.below(10) < pins_in_ten)
+    }
+  }
+
+  after = fixer.fix(tile_set, grid).grid
+  shore.map(((at, behind)) => (grid[at], after[at], after[behind]))
+}
+
+fn cell_of(tile_set: tiles.TileSet, code: Str, is_pinned: Bool) -> Cell {
+  Cell { tile: tile_set.find(code) else panic("the test's tile set has each code"), is_pinned }
+}
+
+test "four or more pictures without a '?' fill any gap in a shore, whatever lies behind it" {
+  letters = each("abcd", "abcde", "abcdef")
+  facing = each(Side.n, :e, :s, :w)
+
+  // Along the beach, the pictures either name the sand or only stand in.
+  (land, name) = each((".", ""), (",", ":sand"), (",", ""))
+  shape = "{facing.name}{name}"
+  more = ", sand walkable any\nL water walkable n:sand\nR water blocked {shape} rare\n"
+  shore = patchy_shore(tile_text_of(letters, shape) + more, letters, land, facing)
+  for index in 1..shore.size {
+    ((was, now, _), (next_was, next, _)) = (shore[index - 1], shore[index])
+    expect now.tile != next.tile or now.tile.code == "l" or (now == was and next == next_was)
+  }
+}
+
+test "a pin behind the shore is still avoided, given six pictures or finished tiles on both sides" {
+  letters = each("abcd", "abcde", "abcdef")
+  shore = patchy_shore(tile_text_of(letters, "n"), letters, ".", :n)
+  for index in 1..shore.size - 1 {
+    (was, now, behind) = shore[index]
+    is_alone = [index - 1, index + 1].all(other => shore[other].0 == shore[other].1)
+    if now != was and (is_alone or letters.size == 6) { expect now.tile != behind.tile }
   }
 }
 
