@@ -24,6 +24,8 @@ None.
 10. A tile set with no rare pictures gives exactly the tiles that it gave before there were any,
     with the same four exceptions.
 11. Any `not drawn` line, copied as printed and given a code, makes a picture that fits.
+12. Along a straight edge, four ordinary pictures without a `?` fill any gap with no repeat, whatever
+    is pinned behind it.
 
 ## Other rules that a user would notice
 **Tile sets**
@@ -79,6 +81,8 @@ None.
 - Some repeats are allowed, since ruling them out would let an edit reach past the next cell. With
   three shore pictures, `a ~ ~ b` can become `a c c b`. Neighbors can also repeat if their pictures
   only partly overlap, as with some `n se?` and some `n sw?`.
+- With four or five shore pictures, a new tile may repeat one that's pinned behind it, since a repeat
+  along the shore would be worse. It doesn't with six or more, or between two of those pictures.
 - With fewer than five loose pictures, such as `n?`, repeats along an edge are avoided before those
   across it.
 - A new tile doesn't avoid a neighbor's picture that plainly no longer fits, unless that's pinned or

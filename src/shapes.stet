@@ -76,6 +76,9 @@ pub fn Shape.with_names(self, name_on: fn(Side) -> Text?) -> Shape {
 // Returns the shape without its names. The pictures that fit this are its stand-ins.
 pub fn Shape.plain(self) -> Shape { Shape { borders: @borders } }
 
+// Whether the shape has no edge, though it may have inner corners.
+pub fn Shape.is_open(self) -> Bool { not edges.any(side => @has(side)) }
+
 // Whether one of the shape's edges leads on to this side, as both of a corner's do. In the open,
 // that's true of all four sides.
 pub fn Shape.runs_toward(self, side: Side) -> Bool {

@@ -42,12 +42,25 @@ pub fn choose(
 
   // For the same reason, light and dark squares break a tie from opposite ends.
   direction = if is_light(place.at) { 1 } else { -1 }
+
+  // A pin behind a shore could still drive them together, so there each keeps to its own share.
+  has_shares = choices.size >= 4 and choices[0].looseness() == 0 and not place.shape.is_open()
   choices[
     cheapest(choices.size, 0, index => {
       (held, new) = (times_beside(place, choices[index]), repeats(planned_beside, index))
-      (held.0, new.0, held.1, new.1, direction * index)
+      is_neighbors = has_shares
+        and planned_beside.any(((other, _)) => not plan.is_share(place.at, index, planned, other))
+      (held.0, new.0, is_neighbors, held.1, new.1, direction * index)
     })
   ]
+}
+
+// Two new neighbors share out the pictures. Each has the one that's planned for it, `own` here and
+// `other` next door. Of the rest, the light square has the first half and the dark one the second.
+fn Plan.is_share(self, at: Position, index: Int, own: Int, other: Int) -> Bool {
+  if index == own or index == other { return index == own }
+  rank = index - [own, other].count(planned => planned < index)
+  (rank < (@count - 1) / 2) == is_light(at)
 }
 
 // Whether the neighbor may be about to get one of these pictures. One that already holds one of
