@@ -277,6 +277,48 @@ fn touches_finished(rows: [Text], x: Int, y: Int) -> Bool {
   })
 }
 
+// How often each letter was used in a touch-up, and how many new tiles repeat a neighbor.
+data TouchUp { uses: List<Int>, repeats: Int }
+
+// Finishes a square lake, moves it 1,000 cells east, and sketches some of its cells again.
+fn TouchUp.of(tile_text: Str, letters: Str, width: Int, percent: Int) -> TouchUp {
+  tile_set = tiles.parse(tile_text)
+  sketch = cell_of(tile_set, "~", false)
+  rows = List.filled(width, "~".repeat(width))
+  var rng = random.new(4), moved = Grid()
+  for at, cell in fixer.fix(tile_set, grid_of(tile_set, rows.map(row => row[..]))).grid {
+    moved[Position { x: at.x + 1000, y: at.y }] = if rng.below(100) < percent {
+      sketch
+    } else {
+      cell
+    }
+  }
+
+  after = fixer.fix(tile_set, moved).grid
+  var touch_up = TouchUp { uses: List.filled(letters.size, 0), repeats: 0 }
+  for at, cell in after {
+    if moved[at] == sketch and letters.find(cell.tile.code[0]) is some(index) {
+      touch_up.uses[index] += 1
+    }
+
+    touch_up.repeats += [Side.e, :s].count(side => after.get(at.step(side)) == cell)
+  }
+
+  touch_up
+}
+
+// True if each picture is within a fifth of an even share.
+fn TouchUp.is_even(self) -> Bool {
+  total = @uses.sum()
+  @uses.all(count => 4 * total <= 5 * count * @uses.size <= 6 * total)
+}
+
+test "touching up a tenth of a lake uses eight pictures evenly, and hardly ever repeats" {
+  touch_up = TouchUp.of(tile_text_of("abcdefgh", "middle"), "abcdefgh", 300, 10)
+  expect touch_up.is_even()
+  expect touch_up.repeats * 1000 < touch_up.uses.sum()
+}
+
 // A sketched cell and a neighbor of the same terrain. Each bit of `near` says whether one of the
 // nine cells in the middle is grass, and each of `far` does so for the three beyond the neighbor.
 data Patch { side: Side, near: Int, far: Int = 0 }
