@@ -319,6 +319,18 @@ test "touching up a tenth of a lake uses eight pictures evenly, and hardly ever 
   expect touch_up.repeats * 1000 < touch_up.uses.sum()
 }
 
+test "touch-ups in the open are even with any five or more pictures, however much is sketched" {
+  letters = "abcdefghijklmnop"[..each(5, 6, 7, 9, 12, 16)]
+  (shape, width, percent) = each(("middle", 240, 10), ("any", 120, 40), ("n? se?", 90, 80))
+  tile_text = "{tile_text_of(letters, shape)}F water blocked {shape} rare"
+  touch_up = TouchUp.of(tile_text, letters, width, percent)
+  expect touch_up.is_even()
+
+  // Two new tiles that are hemmed in by finished ones may be left with the same picture.
+  per_thousand = if letters.size == 5 { 20 } else if letters.size == 6 { 5 } else { 1 }
+  expect touch_up.repeats * 1000 < touch_up.uses.sum() * per_thousand
+}
+
 // A sketched cell and a neighbor of the same terrain. Each bit of `near` says whether one of the
 // nine cells in the middle is grass, and each of `far` does so for the three beyond the neighbor.
 data Patch { side: Side, near: Int, far: Int = 0 }
