@@ -83,6 +83,11 @@ None.
   only partly overlap, as with some `n se?` and some `n sw?`.
 - With four or five shore pictures, a new tile may repeat one that's pinned behind it, since a repeat
   along the shore would be worse. It doesn't with six or more, or between two of those pictures.
+- In the open, touch-ups use five or more ordinary pictures within a fifth of an even share each,
+  over many cells and among finished tiles that are as even. Shores and fewer pictures favor the
+  first and the last.
+- If a tenth of a lake is sketched again, eight pictures give fewer than one repeat per thousand new
+  tiles. Five give about five.
 - With fewer than five loose pictures, such as `n?`, repeats along an edge are avoided before those
   across it.
 - A new tile doesn't avoid a neighbor's picture that plainly no longer fits, unless that's pinned or

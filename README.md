@@ -58,8 +58,9 @@ In a fresh sketch, three pictures never repeat side by side along a straight edg
 in the open, as long as both cells choose among the same pictures. A new tile also avoids the
 pictures of the finished tiles beside it. There, two new tiles can still repeat each other, since
 neither can see beyond the other. Along an edge, four pictures without a `?` fill any gap, though
-they may repeat a tile that's pinned behind it. Stand-ins are varied in the same way. Where some
-pictures are rare, all of this counts just the ordinary ones.
+they may repeat a tile that's pinned behind it. In the open, touch-ups use five or more pictures
+about equally. Stand-ins are varied in the same way. Where some pictures are rare, all of this
+counts just the ordinary ones.
 
 ### Rare pictures
 The word `rare` goes straight after the shape, before any decoration, and never on a `sketch`:

@@ -12,7 +12,7 @@ pub fn Position.step(self, side: Side) -> Position { Position { x: @x + side.dx,
 
 // Each position has a die for each purpose, so that one roll says nothing about another. Putting
 // these in another order would change the pictures that levels get.
-pub type Die = picture | turn | rare_picture
+pub type Die = picture | turn | rare_picture | detour
 
 // Returns a number below `count`, which is the same on every run.
 pub fn Position.roll(self, die: Die, count: Int) -> Int {

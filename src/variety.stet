@@ -5,8 +5,11 @@
 part proofs/variety
 
 import ./grid { Neighborhood, Position }
-import ./shapes { Shape, Side, edges }
+import ./shapes { Shape, Side, adjoining_edges, edges }
 import ./tiles { Tile }
+
+// Touch-ups lean toward one picture within a patch, so in a wide one that would show.
+const patch_width = 4
 
 // `choices` are those of the `interchangeable` pictures that this cell may get.
 pub fn choose(
@@ -29,9 +32,9 @@ pub fn choose(
   if times == 0 { return choices[planned] }
 
   // The designer has put that picture next door, so take one that isn't there or planned there.
-  planned_beside = plan.rivals
-    .filter(side => is_unsettled(interchangeable, place, side))
-    .map(side => (plan.choice(place.at.step(side)), plan.shape.runs_toward(side)))
+  new_sides = plan.rivals.filter(side => is_unsettled(interchangeable, place, side))
+  planned_beside =
+    new_sides.map(side => (plan.choice(place.at.step(side)), plan.shape.runs_toward(side)))
 
   // Two new neighbors that both leave the plan may well meet, if they have few pictures. So for a
   // repeat across their edge, only the dark square does.
@@ -40,19 +43,48 @@ pub fn choose(
     return choices[planned]
   }
 
-  // For the same reason, light and dark squares break a tie from opposite ends.
-  direction = if is_light(place.at) { 1 } else { -1 }
-
   // A pin behind a shore could still drive them together, so there each keeps to its own share.
   has_shares = choices.size >= 4 and choices[0].looseness() == 0 and not place.shape.is_open()
   choices[
-    cheapest(choices.size, 0, index => {
+    cheapest(choices.size, plan.first_tried(place.at), index => {
       (held, new) = (times_beside(place, choices[index]), repeats(planned_beside, index))
       is_neighbors = has_shares
         and planned_beside.any(((other, _)) => not plan.is_share(place.at, index, planned, other))
-      (held.0, new.0, is_neighbors, held.1, new.1, direction * index)
+      risk = plan.risk(place, new_sides, index, choices[index])
+      (held.0, new.0, is_neighbors, held.1, new.1, risk)
     })
   ]
+}
+
+// A cell that leaves the plan tries the pictures in turn, starting from this one. It's the same
+// across a small patch, since a dark square can best keep out of the way of neighbors that agree.
+fn Plan.first_tried(self, at: Position) -> Int {
+  patch = Position { x: at.x.floor_div(patch_width), y: at.y.floor_div(patch_width) }
+  patch.roll(:detour, @count)
+}
+
+// Ranks a picture by how likely it is that a new neighbor leaves the plan for it too.
+fn Plan.risk(self, place: Neighborhood, new_sides: [Side], index: Int, tile: Tile) -> Int {
+  // Light and dark squares start from opposite ends, though that favors the pictures there.
+  if @count < 5 or not @shape.is_open() {
+    return if is_light(place.at) { index } else { -index }
+  }
+
+  // With room to spare, only the dark square gives way, to what its neighbors would try first.
+  if is_light(place.at) { return 0 }
+  turns = new_sides
+    .filter(side => not is_flanked(place, side, tile))
+    .map(side => (index - @first_tried(place.at.step(side))).floor_mod(@count))
+  @count - (turns.min() else @count)
+}
+
+// Whether the neighbor on `side` can be seen to have this picture next to it, and so will avoid it.
+fn is_flanked(place: Neighborhood, side: Side, tile: Tile) -> Bool {
+  Side.all.any(corner => {
+    adjoining_edges(corner) is some((first, second))
+      and (side == first or side == second)
+      and place.around[Int(corner)]?.tile.code == tile.code
+  })
 }
 
 // Two new neighbors share out the pictures. Each has the one that's planned for it, `own` here and
