@@ -287,6 +287,45 @@ test "beside a rare picture, even in the next room, an ordinary one is repeated"
   with_tool(() => expect_check(tiles, level, report))
 }
 
+const lily_tiles = """
+  ,, sand walkable any
+  ~~ water blocked sketch
+  w5 water blocked middle
+  wF water blocked middle rare
+  LL water blocked sketch +lily
+  S8 water blocked n:sand +lily
+  L8 water blocked n rare +lily
+  """
+
+test "fish turn up below lilies that get an ordinary picture against the sand" with scenarios {
+  report = """
+    level:3: room a, row 2, column 1: would replace LL with S8
+    level:4: room a, row 3, column 1: would replace ~~ with wF
+    level: 2 tiles to replace, 0 not drawn
+    """
+  rows = [",, ", "LL ", "~~ "].map(code => code.repeat(3000))
+  with_tool(() => {
+    expect_check(lily_tiles, "room a at 5 3\n,,\nLL\n~~\n", report)
+    write_file("level", "room a at 0 0\n{rows.join("\n")}")
+    expect run_command("tiles level").exit_code == 0
+    expect read_file("level") is some(shore)
+      and shore.count("S8") == 3000
+      and 50 <= shore.count("wF") <= 150
+  })
+}
+
+test "a fish may then land beside a rare lily, but not beside a frog that's always rare"
+    with scenarios {
+  more = ".. grass walkable any\nFF water blocked sketch +frog\nF8 water blocked n rare +frog\n"
+  (typed, shore, below) = each(("LL", "L8", "wF"), ("FF", "F8", "w5"))
+  report = """
+    level:3: room a, row 2, column 1: would replace {typed} with {shore}
+    level:4: room a, row 3, column 1: would replace ~~ with {below}
+    level: 2 tiles to replace, 0 not drawn
+    """
+  with_tool(() => expect_check("{lily_tiles}\n{more}", "room a at 5 3\n..\n{typed}\n~~\n", report))
+}
+
 test "a code, a terrain and a decoration may be called 'rare'" with scenarios {
   tiles = """
     rare rare walkable any rare +rare
