@@ -1,3 +1,4 @@
+import random
 import ./drawing { drawn, grid_of }
 import ./tiles
 
@@ -218,6 +219,95 @@ test "a neighbor that keeps an ordinary picture is no bar, though only rare ones
   side = each(Side.all)
   more = "S rock blocked n e s w rare\ns rock blocked any"
   expect at_a_spot("s", side.dx, side.dy, more) == "F"
+}
+
+// Returns a shape with many open sides, which may name these terrains.
+fn random_shape(edit rng: random.Rng, names: [Text]) -> Text {
+  var words = List<Text>(), drawn_edges = List<Side>()
+  for side in Side.all {
+    if shapes.adjoining_edges(side) is some((first, second))
+        and (drawn_edges.has(first) or drawn_edges.has(second)) {
+      continue
+    }
+
+    roll = rng.below(10)
+    if roll < 7 { words.push("{side.name}?") }
+    if roll < 8 { continue }
+    name = if names.get(rng.below(names.size + 1)) is some(terrain) { ":{terrain}" } else { "" }
+    words.push("{side.name}{name}")
+    drawn_edges.push(side)
+  }
+
+  if words.is_empty() { "middle" } else { words.join(" ") }
+}
+
+// Returns a tile set with a sketch tile for each of two to four terrains, whose name is its code. A
+// lake has a fish, and a rock has the pictures r0, r1 and so on.
+fn random_rocks(edit rng: random.Rng) -> (TileSet, List<Text>) {
+  all: List<Text> = ["rock", "lake", "grass", "sand"]
+  terrains = all[..rng.between(2, 4)]
+  var text = "w lake blocked any\nfish lake blocked any rare\n", names = List<Text>()
+  for terrain in terrains {
+    text.add("{terrain} {terrain} blocked sketch\n")
+    if terrain == "rock" { continue }
+    match rng.below(6) {
+      0 => text.add("rock joins {terrain}\n")
+      1 | 2 => text.add("{terrain}-moss rock blocked n:{terrain} +moss\n")
+      else => names.push(terrain)
+    }
+  }
+
+  for index in 0..rng.between(2, 8) {
+    text.add("r{index} rock blocked {random_shape(edit rng, names)}")
+    text.add(if rng.below(3) == 0 { "\n" } else { " rare\n" })
+  }
+
+  (tiles.parse(text), copy terrains)
+}
+
+fn typed(tile_set: TileSet, code: Str, is_pinned: Bool) -> Cell {
+  Cell { tile: tile_set.find(code) else panic("the test's tile set has each code"), is_pinned }
+}
+
+test "a neighbor keeps a fish away exactly when, whatever lies beyond, it gets only rare pictures" {
+  side = each(Side.all)
+  (spot, rock) = (Position { x: 5, y: 5 }, Position { x: 5, y: 5 }.step(side))
+  unseen = Side.all
+    .map(onward => rock.step(onward))
+    .filter(at => max((at.x - spot.x).abs(), (at.y - spot.y).abs()) == 2)
+  var rng = random.new(Int(side)), times_barred = 0
+  for _ in 0..600 {
+    (tile_set, terrains) = random_rocks(edit rng)
+    var grid = Grid()
+    for near in Side.all {
+      terrain = terrains[if rng.below(2) == 0 { 0 } else { rng.below(terrains.size) }]
+      grid[spot.step(near)] = typed(tile_set, terrain, true)
+    }
+
+    grid[spot] = typed(tile_set, "lake", false)
+    grid[rock] = typed(tile_set, if rng.below(3) == 0 { "r0" } else { "rock" }, false)
+    if grid[rock].tile.is_rare { continue }
+
+    // The rock is judged with every mix of terrains beyond it.
+    var may_be_rare = false, may_be_ordinary = false
+    for digits in 0..terrains.size.pow(unseen.size) {
+      for index, at in unseen {
+        terrain = terrains[digits / terrains.size.pow(index) % terrains.size]
+        grid[at] = typed(tile_set, terrain, true)
+      }
+
+      place = Neighborhood.of(tile_set, grid, rock)
+      tile = judge(place).new_tile else place.cell.tile
+      if not tile.fits(place.shape) and not tile.fits(place.shape.plain()) { continue }
+      if tile.is_rare { may_be_rare = true } else { may_be_ordinary = true }
+    }
+
+    is_barred = may_be_rare and not may_be_ordinary
+    expect fix(tile_set, grid).grid[spot].tile.code == if is_barred { "w" } else { "fish" }
+    if is_barred { times_barred += 1 }
+  }
+
+  expect 50 <= times_barred <= 350
 }
 
 test "a lake gets fish even if all of its shores are rare" {
