@@ -102,7 +102,10 @@ None.
   three cells of each other. In a large fresh sketch, that's between one in 60 and one in 20 of the
   cells with this choice, and each rare picture is used about equally.
 - A spot gets an ordinary picture, even a repeat, if any of the eight cells around it holds a rare
-  one, of any terrain and whether or not it fits, or plainly has only rare ones to choose from.
+  one, of any terrain and whether or not it fits.
+- A neighbor that holds no rare picture keeps one away exactly when it could get a rare one, and
+  couldn't get or keep an ordinary one that fits or stands in, whatever lies two or more cells from
+  the spot. Any of the tile set's terrains may lie there, named or not, but no other.
 - A new rare picture can land two or three cells from one that was typed, or whose room was moved,
   since rule 4 lets no edit reach that far. It can also land near a cell that has only rare pictures
   to choose from, even next to it, if that depends on what lies two or more cells away.

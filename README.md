@@ -73,9 +73,11 @@ interchangeable pictures or stand-ins. If they're all rare, they're varied like 
 are ordinary, about one cell in 32 gets a rare one, and the rest get the ordinary ones.
 
 Those cells are scattered, and never within three cells of each other, whatever their terrain or
-room. Nor is a rare picture chosen next to one that's already there, or next to a cell that plainly
-can get no other. But it can land two or three cells from one that you typed, since an edit never
-affects more than the next cell. It can also land near a cell that has only rare pictures.
+room. Nor is a rare picture chosen next to one that's already there, or next to a cell that could
+get one and could have no ordinary one, whichever terrains lay beyond it. But it can land two or
+three cells from one that you typed, since an edit never affects more than the next cell. It can
+also land near a cell that has only rare pictures, and even next to one that would have had an
+ordinary picture with another terrain beyond it.
 
 ### Joins
 A line of three words, anywhere in the tile set, lets one terrain run on into another:

@@ -1,9 +1,8 @@
 // Decides which tile belongs in each cell.
 part proofs/fixer
 
-import ./grid {
-  Cell, Grid, Neighborhood, Position, can_stand_in, guess_count, only_terrain_matters, suits,
-}
+import ./grid { Cell, Grid, Neighborhood, Position, can_stand_in, only_terrain_matters, suits }
+import ./outlook
 import ./scatter
 import ./shapes { Shape, Side, edges }
 import ./tiles { Tile, TileSet, are_distinct }
@@ -390,8 +389,9 @@ fn is_mixed(choices: [Frozen<Tile>]) -> Bool {
   choices.any(tile => tile.is_rare) and choices.any(tile => not tile.is_rare)
 }
 
-// Whether the neighbor holds a rare picture, or can get no other, whatever lies beyond it. One that
-// lies two or three cells away can't count, or typing it would affect cells that far off.
+// Whether the neighbor holds a rare picture, or could get one and no other, whatever lies beyond
+// it. One that lies two or three cells away can't count, or typing it would affect cells that far
+// off.
 fn has_rare_on(place: Neighborhood, side: Side) -> Bool {
   claim result or place.around[Int(side)]?.tile.is_rare != true
 
@@ -399,17 +399,8 @@ fn has_rare_on(place: Neighborhood, side: Side) -> Bool {
   if neighbor.tile.is_rare { return true }
   pictures = place.tile_set.of_kind(neighbor.tile.kind)
   if neighbor.is_pinned or not pictures.any(tile => tile.is_rare) { return false }
-
-  var may_get_one = false
-  for unseen in 0..guess_count {
-    needed = place.shape_beside(neighbor, side, unseen)
-    wanted = if pictures.any(tile => tile.fits(needed)) { needed } else { needed.plain() }
-    choices = best_fits(pictures, wanted)
-    if neighbor.tile.fits(wanted) or choices.any(tile => not tile.is_rare) { return false }
-    if not choices.is_empty() { may_get_one = true }
-  }
-
-  may_get_one
+  not outlook.could_have(place, neighbor, side, is_rare: false)
+    and outlook.could_have(place, neighbor, side, is_rare: true)
 }
 
 // A picture that fits loosely is only a fallback for one that was drawn for this very shape.

@@ -1,5 +1,6 @@
 import random
 import ./drawing { drawn, grid_of }
+import ./grid { guess_count }
 import ./tiles
 
 // The pond's pictures are laid out like a number pad.

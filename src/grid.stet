@@ -77,6 +77,11 @@ fn Cell.name_for(self, neighbor: Cell?, tile_set: TileSet) -> Text? {
 pub const guess_count = 32
 pub type Unseen = Int where 0 <= it < guess_count
 
+// Whether the cell that lies `onward` from the neighbor on `side` is one of those.
+pub fn is_unseen(side: Side, onward: Side) -> Bool {
+  (side.dx + onward.dx).abs() == 2 or (side.dy + onward.dy).abs() == 2
+}
+
 // Whether the neighbor to the north, east, south or west may keep its tile, if only as a stand-in.
 // Three of its own neighbors can't be seen from here, so this tries all eight ways for them to be
 // foreign or not.
@@ -106,7 +111,7 @@ pub fn Neighborhood.may_keep(self, side: Side) -> Bool {
   false
 }
 
-// Returns the shape that the neighbor on `side` needs, if no named terrain lies out of sight.
+// Returns the shape that the neighbor on `side` needs, with no names on its unseen sides.
 pub fn Neighborhood.shape_beside(self, neighbor: Cell, side: Side, unseen: Unseen) -> Shape {
   @named_beside(neighbor, side, @plain_beside(neighbor, side, unseen), _ => none)
 }
@@ -131,9 +136,8 @@ fn Neighborhood.named_beside(
   guess: fn(Side) -> Text?,
 ) -> Shape {
   plain.with_names(onward => {
-    (dx, dy) = (side.dx + onward.dx, side.dy + onward.dy)
-    if dx.abs() == 2 or dy.abs() == 2 { return guess(onward) }
-    neighbor.name_for(@cell_at(dx, dy), @tile_set)
+    if is_unseen(side, onward) { return guess(onward) }
+    neighbor.name_for(@cell_at(side.dx + onward.dx, side.dy + onward.dy), @tile_set)
   })
 }
 

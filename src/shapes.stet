@@ -111,13 +111,20 @@ pub fn Fit.border(self, side: Side) -> Border { @borders[Int(side)] }
 
 // Every picture of a kind is tried for each cell, and few get as far as the names.
 pub inline fn Fit.accepts(self, shape: Shape) -> Bool {
-  Side.all.all(side => @border(side) == :either or (@border(side) == :drawn) == shape.has(side))
+  @accepts_borders(shape)
     and ((@names.is_empty() and shape.names.is_empty()) or @accepts_names(shape))
 }
 
+pub inline fn Fit.accepts_borders(self, shape: Shape) -> Bool {
+  Side.all.all(side => @border(side) == :either or (@border(side) == :drawn) == shape.has(side))
+}
+
 fn Fit.accepts_names(self, shape: Shape) -> Bool {
-  Side.all.all(side => {
-    name = @names.on(side) else return @border(side) == :either or shape.names.on(side) is none
-    shape.names.on(side) == name
-  })
+  Side.all.all(side => @accepts_name(side, shape.names.on(side)))
+}
+
+// `needed` is the name that a shape has on this side, if any.
+pub inline fn Fit.accepts_name(self, side: Side, needed: Str?) -> Bool {
+  name = @names.on(side) else return @border(side) == :either or needed is none
+  needed == name
 }

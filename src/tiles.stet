@@ -33,6 +33,7 @@ pub fn Tile.looseness(self) -> Int {
 pub type TileSet {
   by_code: Map<Text, Frozen<Tile>> = Map(),
   by_kind: Map<Kind, List<Frozen<Tile>>> = Map(),
+  terrains: Set<Text> = Set(),
   joined: Map<Text, Set<Text>> = Map(),
   named: Map<Text, Set<Text>> = Map(),
 }
@@ -109,6 +110,15 @@ pub fn TileSet.names(self, terrain: Str, other: Str) -> Bool {
 
 pub fn TileSet.has_names(self) -> Bool { not @named.is_empty() }
 
+// Counts the terrains that the tiles of `terrain` name.
+pub fn TileSet.name_count(self, terrain: Str) -> Int { @named.get(terrain)?.size else 0 }
+
+// Whether there's another terrain that `terrain` neither joins nor names, for a plain side to face.
+// It never does both, and does neither to itself.
+pub fn TileSet.faces_unnamed(self, terrain: Str) -> Bool {
+  @terrains.size > 1 + (@joined.get(terrain)?.size else 0) + @name_count(terrain)
+}
+
 fn TileSet.add_join(edit self, terrain: Str, other: Str) {
   @joined.get_or_insert(terrain, Set()).add(other)
 }
@@ -116,6 +126,7 @@ fn TileSet.add_join(edit self, terrain: Str, other: Str) {
 fn TileSet.add(edit self, take tile: Tile) {
   proved require is_code(tile.code) and not @by_code.has(tile.code)
 
+  @terrains.add(tile.kind.terrain)
   names = tile.names()
   if not names.is_empty() { @named.get_or_insert(tile.kind.terrain, Set()).extend(names) }
   shared_tile = Frozen.of(tile)
@@ -182,15 +193,14 @@ fn join_on(line: Line) -> (Str, Str)? {
 
 // Fails at the first of the mistakes that only show once the whole file has been read.
 fn TileSet.check_terrains(self, file: Str) {
-  terrains = Set.of(@by_kind.keys().map(kind => kind.terrain))
   for line in lines.of(file) {
     if join_on(line) is some((terrain, other)) {
-      check_known(line, terrains, terrain)
-      check_known(line, terrains, other)
+      check_known(line, @terrains, terrain)
+      check_known(line, @terrains, other)
     } else if line.words.first() is some(code) {
       tile = @by_code[code.text]
       for name in tile.names() {
-        check_known(line, terrains, name)
+        check_known(line, @terrains, name)
         if @joins(tile.kind.terrain, name) {
           fail line.mistake("a side can't name '{name}', since '{tile.kind.terrain}' joins it")
         }
