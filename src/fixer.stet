@@ -275,6 +275,15 @@ pub proof fn a_gap_never_repeats(tile_set: TileSet, grid: Grid, at: Position, si
   require any edge in edges { shape.has(edge) }
 
   claim fix(tile_set, grid).grid[at].tile.code != fix(tile_set, grid).grid[next].tile.code
+
+  outcome = fix(tile_set, grid)
+  (first, second) = (Neighborhood.of(tile_set, grid, at), Neighborhood.of(tile_set, grid, next))
+  prove is_as_judged(tile_set, grid, at, outcome.grid[at], outcome.not_drawn.get(at))
+  prove is_as_judged(tile_set, grid, next, outcome.grid[next], outcome.not_drawn.get(next))
+  prove judge(first).new_tile == outcome.grid[at].tile
+  prove judge(second).new_tile == outcome.grid[next].tile
+  face_each_other(tile_set, grid, at, next, side)
+  new_neighbors_differ(best, first, second, side, outcome.grid[at].tile, outcome.grid[next].tile)
 }
 
 // Returns the ordinary pictures, or all of them if they're all rare.

@@ -5,7 +5,7 @@
 part proofs/variety
 
 import ./grid { Neighborhood, Position }
-import ./shapes { Shape, Side, adjoining_edges, edges }
+import ./shapes { Border, Shape, Side, adjoining_edges, edges }
 import ./tiles { Tile }
 
 // Touch-ups lean toward one picture within a patch, so in a wide one that would show.
@@ -26,34 +26,66 @@ pub fn choose(
     result == choices[Plan.of(choices, place.shape).choice(place.at)]
   }
 
-  plan = Plan.of(choices, place.shape)
-  planned = plan.choice(place.at)
+  choices[Plan.of(choices, place.shape).pick(choices, interchangeable, place)]
+}
+
+// Returns the index of the cell's picture, which is the planned one unless that's next door.
+fn Plan.pick(
+  self,
+  choices: [Frozen<Tile>],
+  interchangeable: [Frozen<Tile>],
+  place: Neighborhood,
+) -> Int {
+  proved require @count == choices.size
+  claim 0 <= result < @count
+  claim not is_along(place, choices[result]) or every tile in choices { is_along(place, tile) }
+  claim is_beside(place, choices[@choice(place.at)]) or result == @choice(place.at)
+
+  planned = @choice(place.at)
   (times_along, times) = times_beside(place, choices[planned])
-  if times == 0 { return choices[planned] }
+  if times == 0 { return planned }
 
   // The designer has put that picture next door, so take one that isn't there or planned there.
-  new_sides = plan.rivals.filter(side => is_unsettled(interchangeable, place, side))
-  planned_beside =
-    new_sides.map(side => (plan.choice(place.at.step(side)), plan.shape.runs_toward(side)))
+  new_sides = @rivals.filter(side => is_unsettled(interchangeable, place, side))
+  planned_beside = new_sides.map(side => (@choice(place.at.step(side)), @shape.runs_toward(side)))
 
   // Two new neighbors that both leave the plan may well meet, if they have few pictures. So for a
   // repeat across their edge, only the dark square does.
   has_new_along = planned_beside.any(((_, is_in_line)) => is_in_line)
-  if times_along == 0 and choices.size < 5 and is_light(place.at) and has_new_along {
-    return choices[planned]
+  if times_along == 0 and @count < 5 and is_light(place.at) and has_new_along { return planned }
+
+  @detour(choices, place, planned, new_sides, planned_beside)
+}
+
+// Returns the picture that's least likely to repeat. The neighbors on `new_sides` are about to get
+// one too, and `planned_beside` has each one's planned picture, and whether it lies along the edge.
+fn Plan.detour(
+  self,
+  choices: [Frozen<Tile>],
+  place: Neighborhood,
+  planned: Int,
+  new_sides: [Side],
+  planned_beside: [(Int, Bool)],
+) -> Int {
+  proved require @count == choices.size
+  claim 0 <= result < @count
+  claim not is_along(place, choices[result]) or every tile in choices { is_along(place, tile) }
+  claim if @has_shares(choices) {
+    every free in 0..@count {
+      if not is_along(place, choices[free])
+          and repeats(planned_beside, free).0 == 0
+          and not @trespasses(place.at, free, planned, planned_beside) {
+        not @trespasses(place.at, result, planned, planned_beside)
+      }
+    }
   }
 
-  // A pin behind a shore could still drive them together, so there each keeps to its own share.
-  has_shares = choices.size >= 4 and choices[0].looseness() == 0 and not place.shape.is_open()
-  choices[
-    cheapest(choices.size, plan.first_tried(place.at), index => {
-      (held, new) = (times_beside(place, choices[index]), repeats(planned_beside, index))
-      is_neighbors = has_shares
-        and planned_beside.any(((other, _)) => not plan.is_share(place.at, index, planned, other))
-      risk = plan.risk(place, new_sides, index, choices[index])
-      (held.0, new.0, is_neighbors, held.1, new.1, risk)
-    })
-  ]
+  has_shares = @has_shares(choices)
+  cheapest(@count, @first_tried(place.at), index => {
+    (held, new) = (times_beside(place, choices[index]), repeats(planned_beside, index))
+    trespasses = has_shares and @trespasses(place.at, index, planned, planned_beside)
+    (held.0, new.0, trespasses, held.1, new.1, @risk(place, new_sides, index, choices[index]))
+  })
 }
 
 // A cell that leaves the plan tries the pictures in turn, starting from this one. It's the same
@@ -87,17 +119,36 @@ fn is_flanked(place: Neighborhood, side: Side, tile: Tile) -> Bool {
   })
 }
 
+// A pin behind a shore could drive two new neighbors to the same picture. So if there are enough to
+// go around, each keeps to its own share.
+fn Plan.has_shares(self, choices: [Frozen<Tile>]) -> Bool {
+  @count >= 4 and choices[0].looseness() == 0 and not @shape.is_open()
+}
+
+// Whether this picture lies in a new neighbor's share.
+fn Plan.trespasses(self, at: Position, index: Int, own: Int, others: [(Int, Bool)]) -> Bool {
+  require 0 <= index < @count
+  claim never panics
+  claim terminates
+
+  others.any(((other, _)) => not @is_share(at, index, own, other))
+}
+
 // Two new neighbors share out the pictures. Each has the one that's planned for it, `own` here and
 // `other` next door. Of the rest, the light square has the first half and the dark one the second.
 fn Plan.is_share(self, at: Position, index: Int, own: Int, other: Int) -> Bool {
   if index == own or index == other { return index == own }
-  rank = index - [own, other].count(planned => planned < index)
+  rank = index - (if own < index { 1 } else { 0 }) - (if other < index { 1 } else { 0 })
   (rank < (@count - 1) / 2) == is_light(at)
 }
 
 // Whether the neighbor may be about to get one of these pictures. One that already holds one of
 // them is likely to keep it, whatever the plan says.
 fn is_unsettled(choices: [Frozen<Tile>], place: Neighborhood, side: Side) -> Bool {
+  require side is :n | :e | :s | :w
+  claim never panics
+  claim terminates
+
   place.around[Int(side)] is some(other)
     and other.tile.kind == place.cell.tile.kind
     and not other.is_pinned
@@ -180,7 +231,7 @@ fn Plan.choice(self, at: Position) -> Int {
   best
 }
 
-fn is_light(at: Position) -> Bool { (at.x + at.y) % 2 == 0 }
+fn is_light(at: Position) -> Bool { (at.x % 2 == 0) == (at.y % 2 == 0) }
 
 // Counts the rivals that have this picture: those along the edge, and all of them.
 fn repeats(rolls: [(Int, Bool)], index: Int) -> (Int, Int) {
