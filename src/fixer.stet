@@ -165,7 +165,13 @@ pub proof fn a_second_run_changes_nothing(tile_set: TileSet, grid: Grid, again: 
   only_terrain_matters(tile_set, grid, again)
   only_terrain_matters(tile_set, once.grid, again)
   prove every at, _ in grid { twice.grid[at] == again[at] } by {
-    prove if once.not_drawn.has(at) { lacks_picture(tile_set, again, at) }
+    prove again[at] == once.grid[at]
+    if once.not_drawn.has(at) {
+      prove lacks_picture(tile_set, again, at)
+      prove can_stand_in(tile_set, again[at].tile, again, at) or lacks_stand_in(tile_set, again, at)
+    } else {
+      prove again[at].is_pinned or suits(tile_set, again[at].tile, again, at)
+    }
   }
 }
 
