@@ -169,8 +169,6 @@ pub proof fn a_second_run_changes_nothing(tile_set: TileSet, grid: Grid, again: 
     if once.not_drawn.has(at) {
       prove lacks_picture(tile_set, again, at)
       prove can_stand_in(tile_set, again[at].tile, again, at) or lacks_stand_in(tile_set, again, at)
-    } else {
-      prove again[at].is_pinned or suits(tile_set, again[at].tile, again, at)
     }
   }
 }
@@ -284,11 +282,6 @@ pub proof fn a_gap_never_repeats(tile_set: TileSet, grid: Grid, at: Position, si
 
   outcome = fix(tile_set, grid)
   (first, second) = (Neighborhood.of(tile_set, grid, at), Neighborhood.of(tile_set, grid, next))
-  prove is_as_judged(tile_set, grid, at, outcome.grid[at], outcome.not_drawn.get(at))
-  prove is_as_judged(tile_set, grid, next, outcome.grid[next], outcome.not_drawn.get(next))
-  prove judge(first).new_tile == outcome.grid[at].tile
-  prove judge(second).new_tile == outcome.grid[next].tile
-  face_each_other(tile_set, grid, at, next, side)
   new_neighbors_differ(best, first, second, side, outcome.grid[at].tile, outcome.grid[next].tile)
 }
 

@@ -39,20 +39,6 @@ proof fn varied_but_at_a_spot(
   }
 }
 
-proof fn face_each_other(tile_set: TileSet, grid: Grid, at: Position, next: Position, side: Side) {
-  spec back = if side == :e { Side.w } else { Side.n }
-
-  require side is :e | :s and next == at.step(side) and grid.has(at) and grid.has(next)
-  require grid[next].tile.kind == grid[at].tile.kind
-  require Neighborhood.of(tile_set, grid, at) returns _
-  require Neighborhood.of(tile_set, grid, next) returns _
-
-  claim Neighborhood.of(tile_set, grid, at).around[Int(side)] == grid[next]
-    and not Neighborhood.of(tile_set, grid, at).shape.has(side)
-  claim Neighborhood.of(tile_set, grid, next).around[Int(back)] == grid[at]
-    and not Neighborhood.of(tile_set, grid, next).shape.has(back)
-}
-
 // True if the cell gets `chosen` from among `best`, which are the closest pictures for it.
 spec fn gets(place: Neighborhood, chosen: Frozen<Tile>, best: [Frozen<Tile>]) -> Bool {
   pictures = place.tile_set.of_kind(place.cell.tile.kind)
@@ -109,11 +95,6 @@ proof fn new_neighbors_differ(
   if not is_chosen and not is_next_chosen {
     prove variety.is_exact(choices[0], first.shape) and variety.is_exact(choices[0], second.shape)
     prove every each_side: Side { first.shape.has(each_side) == second.shape.has(each_side) }
-    prove first.shape.borders == second.shape.borders
-    prove variety.is_in_gap(choices, best, first, side)
-    prove variety.is_in_gap(choices, best, second, back)
     variety.gap_neighbors_differ(choices, best, first, second, side)
   }
-
-  prove chosen != next_chosen
 }

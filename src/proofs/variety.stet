@@ -54,17 +54,6 @@ proof fn plans_differ(plan: Plan, next_plan: Plan, at: Position, next: Position,
   require plan.choice(at) returns _
   require next_plan.choice(next) returns _
   claim plan.choice(at) != next_plan.choice(next)
-
-  prove next.step(opposite(side)) == at
-  prove is_light(at) != is_light(next)
-
-  if is_light(at) {
-    prove next_plan.choice(next) != next_plan.roll(next.step(opposite(side)))
-    prove plan.choice(at) == next_plan.roll(at)
-  } else {
-    prove plan.choice(at) != plan.roll(next)
-    prove next_plan.choice(next) == plan.roll(next)
-  }
 }
 
 // True if the cell lies on an edge that runs on to `side`, where a neighbor is about to get one of
@@ -118,7 +107,6 @@ pub proof fn gap_neighbors_differ(
   plans_differ(plan, plan, first.at, second.at, side)
   keeps_to_its_share(plan, choices, interchangeable, first, second.at, side)
   keeps_to_its_share(plan, choices, interchangeable, second, first.at, back)
-  prove second.at.step(back) == first.at and is_light(first.at) != is_light(second.at)
   prove plan.pick(choices, interchangeable, first) != plan.pick(choices, interchangeable, second)
 }
 
@@ -138,7 +126,6 @@ proof fn a_shore_has_two_rivals(
   require is_in_gap(choices, interchangeable, place, side)
   claim Plan.of(choices, place.shape).is_for_shore(side)
 
-  prove is_exact(choices[0], place.shape)
   prove every edge in edges {
     can_repeat(choices, place.shape, edge) == (edge == side or edge == opposite(side))
   }
