@@ -1,7 +1,10 @@
 # Notes
 
 ## Open questions about the spec
-None.
+- **Should five pictures also give fewer than one repeat per thousand in a touch-up?** The ticket
+  wants five or more to be "as even" as eight, which we took to mean their shares. Five give about
+  five repeats per thousand, since two new tiles between finished ones may each have just one
+  picture left, and neither can see beyond the other.
 
 ## Rules that must always hold
 1. No cell changes its terrain, or whether it can be walked on.
@@ -24,8 +27,8 @@ None.
 10. A tile set with no rare pictures gives exactly the tiles that it gave before there were any,
     with the same four exceptions.
 11. Any `not drawn` line, copied as printed and given a code, makes a picture that fits.
-12. Along a straight edge, four ordinary pictures without a `?` fill any gap with no repeat, whatever
-    is pinned behind it.
+12. Along a straight edge, four ordinary pictures without a `?` fill any gap with no repeat,
+    whatever is pinned behind it.
 
 ## Other rules that a user would notice
 **Tile sets**
@@ -33,7 +36,8 @@ None.
 - A word that begins with `//` is a comment, and never a code. A row that begins with one is skipped
   without a warning, and the rows below are corrected as if they lay one higher.
 - A tile set is refused at a line whose first word is exactly `//`, if it would be a well-formed
-  tile's line with another code. The names on it aren't checked, so it may even name its own terrain.
+  tile's line with another code. The names on it aren't checked, so it may even name its own
+  terrain.
 - A code is any other word but `room`, without a `!` or a control character.
 - A tile set is refused at a line where a terrain's or a decoration's name, even in a join or a
   side, has an unprintable character: one that reports replace with U+FFFD. Codes, room names and
@@ -81,13 +85,13 @@ None.
 - Some repeats are allowed, since ruling them out would let an edit reach past the next cell. With
   three shore pictures, `a ~ ~ b` can become `a c c b`. Neighbors can also repeat if their pictures
   only partly overlap, as with some `n se?` and some `n sw?`.
-- With four or five shore pictures, a new tile may repeat one that's pinned behind it, since a repeat
-  along the shore would be worse. It doesn't with six or more, or between two of those pictures.
+- With four or five shore pictures, a new tile may repeat one that's pinned behind it, since a
+  repeat along the shore is worse. It doesn't with six or more, or between two of those pictures.
 - In the open, touch-ups use five or more ordinary pictures within a fifth of an even share each,
   over many cells and among finished tiles that are as even. Shores and fewer pictures favor the
   first and the last.
 - If a tenth of a lake is sketched again, eight pictures give fewer than one repeat per thousand new
-  tiles. Five give about five.
+  tiles.
 - With fewer than five loose pictures, such as `n?`, repeats along an edge are avoided before those
   across it.
 - A new tile doesn't avoid a neighbor's picture that plainly no longer fits, unless that's pinned or

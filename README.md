@@ -148,6 +148,9 @@ corrections are ready. Here, a cell's pictures are those with its terrain, groun
   ones and there are enough: three along an edge, right to its ends, or five in the open. That goes
   for stand-ins too. Rare pictures only count if there's no ordinary one. Fresh means that every
   cell in the level with that terrain, ground and decoration is an unpinned `sketch` tile.
+- Along an edge, two new tiles side by side differ if they choose among the same four or more
+  pictures without a `?`, whatever lies around them. Rare pictures count as above. That a new tile
+  also differs from a kept one beside it is only tested.
 - A rare picture that's chosen over an ordinary one is never next to a rare one that was there
   before, or within three cells of another that the same run chose that way. It can still land two
   or three cells from one that was there before, or right next to a new one in a cell that had only
@@ -172,14 +175,15 @@ spec functions in src/tiles.stet. A fitting tile and a stand-in are defined by `
 - Which way each side points, that a join goes one way and doesn't chain, and which terrains count
   as named. The proofs look these up with the program's own code, so they'd share a mistake there.
 - That a valid tile set is accepted and a faulty one refused, and every mistake's wording and line.
+  That includes `//` as a code, and a name that a report can't print.
 - That the report is printed in full, with the right totals, rooms, rows, columns and wording, and
-  that adding a `not drawn` line to the tile set makes a picture that fits.
+  that a `not drawn` line, copied as printed and given a code, makes a picture that fits.
 - That a tile set with no joins or names, or with no rare pictures, gives the results that it gave
-  before there were any.
-- That rare pictures do turn up, how often and how evenly, and that one isn't chosen next to a cell
-  that plainly can get only a rare one. That pictures which are all rare are varied like any others.
-- That columns stay lined up, that pictures are used about equally, and variety beside finished
-  tiles.
+  before there were any, with the exceptions in NOTES.md.
+- That rare pictures do turn up, how often and how evenly, and which neighbors without one keep one
+  away. That pictures which are all rare are varied like any others.
+- That columns stay lined up, that pictures are used about equally, in touch-ups too, and the rest
+  of the variety beside finished tiles.
 - The command line, the exit codes, a report that can't be written, and that level files are
   independent.
 - That the corrected text does get saved, that a level that needs no change isn't rewritten and
