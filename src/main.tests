@@ -1,5 +1,4 @@
 // These tests run the real main on a simulated machine.
-import arrays
 import file_details
 import sim
 import server/scenarios {
@@ -450,8 +449,8 @@ test "a code, a room's name or a comment may hold one, and a name a non-joiner" 
 }
 
 // Has a name in each place where a `not drawn` line can, and one in a join.
-fn tiles_named(names: [Text; 4]) -> Text {
-  [terrain, decoration, faced, joined] = names
+fn tiles_named(names: [Text]) -> Text {
+  [terrain, decoration, faced, joined] = names else panic("the test gives four names")
   """
     t{terrain} joins j{joined}
     ~ t{terrain} blocked sketch +{decoration}
@@ -503,7 +502,7 @@ table Odd    | text: Str {
 test "a 'not drawn' line, copied as printed and given a code, makes a picture that fits" (
   letters: [Letter?; 4],
 ) with scenarios {
-  tiles = tiles_named(arrays.map(letters, letter => match letter {
+  tiles = tiles_named(letters.map(letter => match letter {
     some(:any_char(char)) => "a{char}"
     some(:odd(odd)) => "a{odd.text}"
     none => "a"
