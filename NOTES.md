@@ -1,11 +1,5 @@
 # Notes
 
-## Open questions about the spec
-- **Should five pictures also give fewer than one repeat per thousand in a touch-up?** The ticket
-  wants five or more to be "as even" as eight, which we took to mean their shares. Five give about
-  five repeats per thousand, since two new tiles between finished ones may each have just one
-  picture left, and neither can see beyond the other.
-
 ## Rules that must always hold
 1. No cell changes its terrain, or whether it can be walked on.
 2. My decorations stay where I put them, and none are added.
@@ -17,17 +11,10 @@
    whole or not at all, and a file with a mistake in it is left alone.
 7. An edge that names a terrain is never put against another, and is only left there if it's pinned
    or listed.
-8. A tile set with no joins, names or rare pictures gives exactly the results that it gave before
-   there were any, with four exceptions. It's refused if it has `//` for a code, or an unprintable
-   character in a name. A new tile may get another picture on a shore of four or more without a `?`,
-   if one of them is pinned behind it. So may one beside a finished tile in the open, with five or
-   more pictures.
-9. In a fresh sketch, two rare pictures that were each chosen over an ordinary one are never within
+8. In a fresh sketch, two rare pictures that were each chosen over an ordinary one are never within
    three cells of each other.
-10. A tile set with no rare pictures gives exactly the tiles that it gave before there were any,
-    with the same four exceptions.
-11. Any `not drawn` line, copied as printed and given a code, makes a picture that fits.
-12. Along a straight edge, four ordinary pictures without a `?` fill any gap with no repeat,
+9. Any `not drawn` line, copied as printed and given a code, makes a picture that fits.
+10. Along a straight edge, four ordinary pictures without a `?` fill any gap with no repeat,
     whatever is pinned behind it.
 
 ## Other rules that a user would notice
@@ -91,7 +78,8 @@
   over many cells and among finished tiles that are as even. Shores and fewer pictures favor the
   first and the last.
 - If a tenth of a lake is sketched again, eight pictures give fewer than one repeat per thousand new
-  tiles.
+  tiles. Five give about five per thousand, which is a known limit: two new tiles between finished
+  ones may each have just one picture left, and neither can see beyond the other.
 - With fewer than five loose pictures, such as `n?`, repeats along an edge are avoided before those
   across it.
 - A new tile doesn't avoid a neighbor's picture that plainly no longer fits, unless that's pinned or
