@@ -1,9 +1,7 @@
 // Checks whole level files against a plain model.
 import crc
 import random
-import ./grid { Neighborhood }
-import ./shapes { edges }
-import ./tiles { Tile }
+import ./tiles
 import ./worlds { Column, Room, Row, Stock, Typed, World, line_for }
 
 fn repaired(world: World) -> Repair {
@@ -137,77 +135,91 @@ test "so is one that needs names, even if only a tile of another kind has them" 
   }
 }
 
-// The model allows any of the best pictures, so these pin the very ones that are chosen. Each
-// checksum comes from an earlier program, whose results have to stay.
+// The model allows any of the best pictures, so the tests below pin the very ones that are chosen.
+// Each checksum covers the whole corrected text and every finding of 100 random levels. If one
+// changes, designers get other results from the same files, so only update it if that's intended.
 const plain_shapes: List<Text> = [
   "middle", "n", "w", "n w", "ne", "n?", "n se? sw?", "n? e? w?", "s e? nw?", "any",
 ]
 
 const named_shapes: List<Text> = ["n:sand", "n:sand e? w?", "w:sand n?", "ne:sand"]
+const all_shapes = plain_shapes + named_shapes
 
-test "a tile set with no joins or names gives the results that it always gave" {
-  expect checksum_of_repairs(plain_shapes, "") == 3721217698
+test "a tile set with no joins or names gives the pinned text and findings" {
+  expect Sample { shapes: plain_shapes }.checksum() == 1822010591
 }
 
-test "a tile set with no rare pictures gives the results that it always gave" {
-  expect checksum_of_repairs(plain_shapes + named_shapes, "") == 404601008
-  expect checksum_of_repairs(plain_shapes + named_shapes, "water joins grass\n") == 3009960341
+test "a tile set with names or a join gives the pinned text and findings" {
+  expect Sample {}.checksum() == 769249074
+  expect Sample { more_lines: "water joins grass\n" }.checksum() == 688785793
 }
 
-test "a fresh sketch gets the tiles that it always got" {
+test "a fresh sketch with a rare picture gives the pinned text and findings" {
   fish = "f water blocked middle rare\nw water blocked middle\n"
-  expect checksum_of_repairs(plain_shapes + named_shapes, fish, is_fresh: true) == 4158893192
+  expect Sample { more_lines: fish, is_fresh: true }.checksum() == 1181245721
 }
 
-fn checksum_of_repairs(shapes: [Text], more_lines: Str, is_fresh: Bool = false) -> u32 {
+test "rare pictures among finished tiles give the pinned text and findings" {
+  expect Sample { rare_one_in: 3, width: 30 }.checksum() == 3709590865
+}
+
+test "a few rare pictures and a join give the pinned text and findings" {
+  joined = Sample { rare_one_in: 8, width: 30, more_lines: "water joins grass\n" }
+  expect joined.checksum() == 31024126
+}
+
+test "touch-ups with many pictures give the pinned text and findings" {
+  many = Sample { shapes: ["middle", "n", "w", "any"], most_alike: 9, width: 30 }
+  expect many.checksum() == 1225970063
+}
+
+// Says how to draw random tile sets, and a square level for each.
+data Sample {
+  shapes: List<Text> = all_shapes,  // Each tile set has pictures for four of these.
+  most_alike: Int = 5,              // the most pictures for each of the four
+  rare_one_in: Int? = none,
+  more_lines: Text = "",
+  width: Int = 10,
+  is_fresh: Bool = false,
+}
+
+fn Sample.checksum(self) -> u32 {
   var rng = random.new(11), checksum: u32 = 0
   for _ in 0..100 {
-    var tile_text = ". grass walkable any\n, sand walkable any\n~ water blocked sketch\n"
-    var codes = List<Text>()
-    for _ in 0..4 {
-      shape = shapes[rng.below(shapes.size)]
-      for _ in 0..rng.between(1, 5) {
-        tile_text.add("w{codes.size} water blocked {shape}\n")
-        codes.push("w{codes.size}")
-      }
-    }
-
-    var level = "room a at -3 -3\n"
-    for cell in 1..=100 {
-      code = codes[rng.below(codes.size)]
-      typed = [".", ",", "~", "~", "~", "~", code, code, code, "{code}!"][rng.below(10)]
-      level.add(if is_fresh and typed.starts_with("w") { "~" } else { typed })
-      level.add(if cell % 10 == 0 { "\n" } else { " " })
-    }
-
-    tile_set = tiles.parse(tile_text + more_lines)
-    Repair { text, findings } = repair(tile_set, level)
-    before = levels.parse(tile_set, level).grid
-    for at, cell in levels.parse(tile_set, text).grid {
-      if cell != before[at] and may_differ(Neighborhood.of(tile_set, before, at), cell.tile) {
-        continue
-      }
-
-      checksum = crc.crc32(checksum, "{cell.tile.code} ")
-    }
-
-    checksum = crc.crc32(checksum, "{findings.filter(finding => finding.event is :not_drawn(_))}")
+    (tile_text, codes) = @random_tiles(edit rng)
+    Repair { text, findings } = repair(tiles.parse(tile_text), @random_level(edit rng, codes))
+    checksum = crc.crc32(checksum, "{text}{findings}")
   }
 
   checksum
 }
 
-// True of the new tiles that NOTES.md's rule 8 lets differ from an earlier program's.
-fn may_differ(place: Neighborhood, tile: Tile) -> Bool {
-  wanted = if tile.fits(place.shape) { place.shape } else { place.shape.plain() }
-  choices = place.tile_set.of_kind(tile.kind)
-    .filter(other => other.fits(wanted) and other.looseness() == tile.looseness())
-  finished = edges.filter(side => {
-    place.around[Int(side)] is some(neighbor) and choices.has(neighbor.tile)
-  })
+// Returns a tile set, and the codes of its water pictures.
+fn Sample.random_tiles(self, edit rng: random.Rng) -> (Text, List<Text>) {
+  var tile_text = ". grass walkable any\n, sand walkable any\n~ water blocked sketch\n"
+  var codes = List<Text>()
+  for _ in 0..4 {
+    shape = @shapes[rng.below(@shapes.size)]
+    for _ in 0..rng.between(1, @most_alike) {
+      rarity = if @rare_one_in is some(odds) and rng.below(odds) == 0 { " rare" } else { "" }
+      tile_text.add("w{codes.size} water blocked {shape}{rarity}\n")
+      codes.push("w{codes.size}")
+    }
+  }
 
-  if not edges.any(side => wanted.has(side)) { return choices.size >= 5 and finished.size > 0 }
-  tile.looseness() == 0 and choices.size >= 4 and finished.any(side => {
-    not wanted.runs_toward(side) and place.around[Int(side)]?.is_pinned == true
-  })
+  (tile_text + @more_lines, codes)
+}
+
+fn Sample.random_level(self, edit rng: random.Rng, codes: [Text]) -> Text {
+  var level = "room a at -3 -3\n"
+  for cell in 1..=@width * @width {
+    code = codes[rng.below(codes.size)]
+    typed = [".", ",", "~", "~", "~", "~", code, code, code, "{code}!"][rng.below(10)]
+    level.add(if @is_fresh and typed.starts_with("w") { "~" } else { typed })
+
+    // A second space lets a longer code keep the columns lined up.
+    level.add(if cell % @width == 0 { "\n" } else if cell % 3 == 0 { "  " } else { " " })
+  }
+
+  level
 }
