@@ -1,5 +1,5 @@
 import random
-import ./drawing { drawn, grid_of }
+import ./drawing { cell_of, fixed, grid_of, rows_of, sketched_lake, tiles_of }
 import ./grid { guess_count }
 import ./tiles
 
@@ -25,49 +25,51 @@ const pond_tiles = """
   ] water walkable e
   """
 
-fn fixed(rows: [Str], tile_text: Str = pond_tiles) -> Text {
-  tile_set = tiles.parse(tile_text)
-  drawn(fix(tile_set, grid_of(tile_set, rows)).grid)
-}
-
 test "a sketched pond gets its shores" {
-  expect fixed([".....", ".~~~.", ".~~~.", ".~~~*", "....."]) == "...../.789./.456./.123*/....."
+  expect fixed([".....", ".~~~.", ".~~~.", ".~~~*", "....."], pond_tiles)
+    == [".....", ".789.", ".456.", ".123*", "....."]
 }
 
 test "a shore that the pond has outgrown is replaced" {
-  expect fixed(["....", ".79~", ".13~"]) == "..../.788/.455"
+  expect fixed(["....", ".79~", ".13~"], pond_tiles) == ["....", ".788", ".455"]
 }
 
-test "a diagonal neighbor makes an inner corner" { expect fixed([".~", "~~"]) == ".4/8r" }
+test "a diagonal neighbor makes an inner corner" {
+  expect fixed([".~", "~~"], pond_tiles) == [".4", "8r"]
+}
 
-test "the terrain goes on where the level ends" { expect fixed(["~ .", "~ ."]) == "5 ./5 ." }
+test "the terrain goes on where the level ends" {
+  expect fixed(["~ .", "~ ."], pond_tiles) == ["5 .", "5 ."]
+}
 
 test "a bridge stays a bridge, and the river runs on under it" {
-  expect fixed([".~~~.", ".===.", ".~~~."]) == ".456./.[=]./.456."
+  expect fixed([".~~~.", ".===.", ".~~~."], pond_tiles) == [".456.", ".[=].", ".456."]
 }
 
-test "a lily is kept when its tile changes shape" { expect fixed(["..", "L~", "N~"]) == "../N8/L5" }
+test "a lily is kept when its tile changes shape" {
+  expect fixed(["..", "L~", "N~"], pond_tiles) == ["..", "N8", "L5"]
+}
 
 test "a pinned tile is kept and not listed, and its neighbors still see its terrain" {
   tile_set = tiles.parse(pond_tiles)
   var grid = grid_of(tile_set, [".~~"])
   grid[Position { x: 1, y: 0 }].is_pinned = true
   outcome = fix(tile_set, grid)
-  expect drawn(outcome.grid) == ".~5" and outcome.not_drawn.is_empty()
+  expect rows_of(outcome.grid) == [".~5"] and outcome.not_drawn.is_empty()
 }
 
 test "a shape that isn't drawn, or not with its decoration, is listed and left alone" {
   tile_set = tiles.parse(pond_tiles)
   outcome = fix(tile_set, grid_of(tile_set, [".5.L~"]))
-  expect drawn(outcome.grid) == ".5.L5"
+  expect rows_of(outcome.grid) == [".5.L5"]
   expect outcome.not_drawn.map((at, shape) => "{at.x}: {shape.spelling()}").join(", ")
     == "1: e w, 3: w"
 }
 
 test "a loose picture is placed only where no closer one fits, but is kept where it was typed" {
   with_fallback = "? water blocked any\n{pond_tiles}"
-  expect fixed([".~.~~"], with_fallback) == ".?.45"
-  expect fixed([".??"], with_fallback) == ".??"
+  expect fixed([".~.~~"], with_fallback) == [".?.45"]
+  expect fixed([".??"], with_fallback) == [".??"]
 }
 
 // Sand is named, but only by a bridge's picture, so no shore is drawn for it.
@@ -75,34 +77,21 @@ const beach_tiles =
   "{pond_tiles}\n, sand walkable any\nb water walkable s:sand\no water blocked n se?"
 
 test "the closest stand-in is placed, but a looser one is kept where it was typed" {
-  expect fixed([",,,", "~o5"], beach_tiles) == ",,,/8o8"
+  expect fixed([",,,", "~o5"], beach_tiles) == [",,,", "8o8"]
 }
 
 test "a picture that fits, however loosely, comes before a stand-in" {
-  expect fixed([",,,", "~o8"], "{beach_tiles}\n? water blocked any") == ",,,/???"
+  expect fixed([",,,", "~o8"], "{beach_tiles}\n? water blocked any") == [",,,", "???"]
 }
 
 test "a picture that names a terrain never stands in, even where that side is right" {
   tile_text =
     ". grass walkable any\n, sand walkable any\n~ water blocked sketch\ns water blocked n:sand s"
-  expect fixed([",,", "~s", ",,"], tile_text) == ",,/~s/,,"
-  expect fixed([",,", "~s", ",,"], "{tile_text}\np water blocked n s") == ",,/pp/,,"
+  expect fixed([",,", "~s", ",,"], tile_text) == [",,", "~s", ",,"]
+  expect fixed([",,", "~s", ",,"], "{tile_text}\np water blocked n s") == [",,", "pp", ",,"]
 }
 
-test "an empty grid stays empty" { expect fixed([]) == "" }
-
-// Returns a tile set that has a water picture of this shape for each letter. Capitals are rare.
-fn tiles_of(letters: Str, shape: Str) -> Text {
-  pictures = letters.char_list().map(letter => {
-    "{letter} water blocked {shape} {if letter is 'A'..='Z' { "rare" } else { "" }}\n"
-  })
-
-  ". grass walkable any\n, sand walkable any\n~ water blocked sketch\n{pictures.join("")}"
-}
-
-fn fixed_rows(rows: [Text], tile_text: Str) -> List<Text> {
-  fixed(rows.map(row => row[..]), tile_text).split('/').map(row => copy row)
-}
+test "an empty grid stays empty" { expect fixed([], pond_tiles) == [] }
 
 fn rare_in(rows: [Text]) -> List<Position> {
   var found = List<Position>()
@@ -119,10 +108,8 @@ fn are_apart(cells: [Position]) -> Bool {
   cells.all(at => cells.count(to => (to.x - at.x).abs() <= 3 and (to.y - at.y).abs() <= 3) == 1)
 }
 
-fn sketched_lake(size: Int) -> List<Text> { List.filled(size, "~".repeat(size)) }
-
 test "rare pictures turn up in a large lake, apart and about equally" {
-  lake = fixed_rows(sketched_lake(120), tiles_of(each("aFGH", "FaGbcHde"), "middle"))
+  lake = fixed(sketched_lake(120), tiles_of(each("aFGH", "FaGbcHde"), "middle"))
   fish = rare_in(lake)
   expect 120 * 120 / 60 <= fish.size <= 120 * 120 / 20 and are_apart(fish)
   for letter in ["F", "G", "H"] {
@@ -130,14 +117,14 @@ test "rare pictures turn up in a large lake, apart and about equally" {
   }
 }
 
-test "so they do along a shore, as stand-ins too" {
+test "rare pictures turn up along a shore and keep apart there, as stand-ins too" {
   land = each(".", ",")
   tile_text = "{tiles_of("abcR", "n")}l water blocked n:sand +lily"
-  reeds = rare_in(fixed_rows([land.repeat(1800), "~".repeat(1800)], tile_text))
+  reeds = rare_in(fixed([land.repeat(1800), "~".repeat(1800)], tile_text))
   expect 30 <= reeds.size <= 90 and are_apart(reeds)
 }
 
-test "rare pictures of different shapes and terrains keep apart too" {
+test "rare pictures of different shapes and terrains keep apart" {
   tile_text = """
     {tiles_of("aF", "middle")}
     n water blocked n s?
@@ -147,16 +134,16 @@ test "rare pictures of different shapes and terrains keep apart too" {
     P path walkable any rare
     """
   rows = List.filled_by(60, y => (if y % 4 == 0 { ":" } else { "~" }).repeat(60))
-  after = fixed_rows(rows, tile_text)
+  after = fixed(rows, tile_text)
   expect are_apart(rare_in(after)) and ["F", "N", "P"].all(code => after.join("").contains(code))
 }
 
-test "the other cells of a fresh sketch get what they would if there were no rare pictures" {
+test "cells of a fresh sketch that get no rare picture get what they would if there were none" {
   letters = each("ab", "abc", "abcde")
   rows = [".".repeat(50)] + sketched_lake(50)
   shape = each("middle", "n", "any")
-  usual = fixed_rows(rows, tiles_of(letters, shape))
-  var after = fixed_rows(rows, tiles_of("F{letters}G", shape))
+  usual = fixed(rows, tiles_of(letters, shape))
+  var after = fixed(rows, tiles_of("F{letters}G", shape))
   for at in rare_in(after) {
     row = after[at.y]
     after[at.y] = "{row[..at.x]}{usual[at.y][at.x..=at.x]}{row[at.x + 1..]}"
@@ -168,31 +155,30 @@ test "the other cells of a fresh sketch get what they would if there were no rar
 test "pictures that are all rare are varied like ordinary ones" {
   rows = [".".repeat(60), each("~~~~~~", "A~~B~~", "A~A~~~").repeat(10), "~B~".repeat(20)]
   (letters, shape) = (each("AB", "ABC", "ABCDE"), each("n", "middle", "any"))
-  expect fixed_rows(rows, tiles_of(letters, shape)).join("/").lower_ascii()
-    == fixed_rows(rows.map(row => row.lower_ascii()), tiles_of(letters.lower_ascii(), shape))
-      .join("/")
+  expect fixed(rows, tiles_of(letters, shape)).join("/").lower_ascii()
+    == fixed(rows.map(row => row.lower_ascii()), tiles_of(letters.lower_ascii(), shape)).join("/")
 }
 
 test "a rare picture that fits more loosely than an ordinary one is never chosen" {
   tile_text = "{tiles_of("a", "middle")}F water blocked n? rare"
-  expect rare_in(fixed_rows(sketched_lake(30), tile_text)).is_empty()
+  expect rare_in(fixed(sketched_lake(30), tile_text)).is_empty()
 }
 
 test "a new tile takes a rare neighbor for finished, and still avoids the picture behind it" {
   rows = [".".repeat(300), "F~".repeat(150), "a".repeat(300)]
-  expect not fixed_rows(rows, tiles_of("abcF", "any"))[1].contains("a")
+  expect not fixed(rows, tiles_of("abcF", "any"))[1].contains("a")
 }
 
 // Types a code near a cell that gets a fish in a fresh sketch, and returns what that cell gets now.
 fn at_a_spot(code: Str, dx: Int, dy: Int, more_tiles: Str = "") -> Text {
   tile_text = tiles_of("aF", "any") + more_tiles
   var rows = sketched_lake(16)
-  spot = rare_in(fixed_rows(rows, tile_text)).first_where(at => 3 <= at.x < 13 and 3 <= at.y < 13)
+  spot = rare_in(fixed(rows, tile_text)).first_where(at => 3 <= at.x < 13 and 3 <= at.y < 13)
     else panic("a lake of this size has a fish")
 
   row = rows[spot.y + dy]
   rows[spot.y + dy] = "{row[..spot.x + dx]}{code}{row[spot.x + dx + 1..]}"
-  fixed_rows(rows, tile_text)[spot.y][spot.x..=spot.x]
+  fixed(rows, tile_text)[spot.y][spot.x..=spot.x]
 }
 
 test "no rare picture is put next to another, of any terrain" {
@@ -202,7 +188,7 @@ test "no rare picture is put next to another, of any terrain" {
   for code in ["a", "s"] { expect at_a_spot(code, side.dx, side.dy, more) == "F" }
 }
 
-test "nor next to a cell that plainly has only rare ones to choose from" {
+test "no rare picture is put next to a cell that plainly has only rare ones to choose from" {
   side = each(Side.all)
   (rock, outcome) = each(
     ("S rock blocked any rare", "a"),
@@ -216,7 +202,7 @@ test "nor next to a cell that plainly has only rare ones to choose from" {
   expect at_a_spot("#", side.dx, side.dy, "# rock blocked sketch\n{rock}") == outcome
 }
 
-test "a neighbor that keeps an ordinary picture is no bar, though only rare ones fit closely" {
+test "a neighbor that keeps an ordinary picture lets a rare one in, even if rare ones fit it better" {
   side = each(Side.all)
   more = "S rock blocked n e s w rare\ns rock blocked any"
   expect at_a_spot("s", side.dx, side.dy, more) == "F"
@@ -266,10 +252,6 @@ fn random_rocks(edit rng: random.Rng) -> (TileSet, List<Text>) {
   (tiles.parse(text), copy terrains)
 }
 
-fn typed(tile_set: TileSet, code: Str, is_pinned: Bool) -> Cell {
-  Cell { tile: tile_set.find(code) else panic("the test's tile set has each code"), is_pinned }
-}
-
 test "a neighbor keeps a fish away exactly when, whatever lies beyond, it gets only rare pictures" {
   side = each(Side.all)
   (spot, rock) = (Position { x: 5, y: 5 }, Position { x: 5, y: 5 }.step(side))
@@ -282,11 +264,11 @@ test "a neighbor keeps a fish away exactly when, whatever lies beyond, it gets o
     var grid = Grid()
     for near in Side.all {
       terrain = terrains[if rng.below(2) == 0 { 0 } else { rng.below(terrains.size) }]
-      grid[spot.step(near)] = typed(tile_set, terrain, true)
+      grid[spot.step(near)] = cell_of(tile_set, terrain, is_pinned: true)
     }
 
-    grid[spot] = typed(tile_set, "lake", false)
-    grid[rock] = typed(tile_set, if rng.below(3) == 0 { "r0" } else { "rock" }, false)
+    grid[spot] = cell_of(tile_set, "lake")
+    grid[rock] = cell_of(tile_set, if rng.below(3) == 0 { "r0" } else { "rock" })
     if grid[rock].tile.is_rare { continue }
 
     // The rock is judged with every mix of terrains beyond it.
@@ -294,7 +276,7 @@ test "a neighbor keeps a fish away exactly when, whatever lies beyond, it gets o
     for digits in 0..terrains.size.pow(unseen.size) {
       for index, at in unseen {
         terrain = terrains[digits / terrains.size.pow(index) % terrains.size]
-        grid[at] = typed(tile_set, terrain, true)
+        grid[at] = cell_of(tile_set, terrain, is_pinned: true)
       }
 
       place = Neighborhood.of(tile_set, grid, rock)
@@ -313,8 +295,8 @@ test "a neighbor keeps a fish away exactly when, whatever lies beyond, it gets o
 
 test "a lake gets fish even if all of its shores are rare" {
   shores = "N water blocked n rare\nE water blocked e rare\nC water blocked ne rare"
-  expect fixed_rows(sketched_lake(30), tiles_of("aF", "middle") + shores)
-    == fixed_rows(sketched_lake(30), tiles_of("aF", "middle"))
+  expect fixed(sketched_lake(30), tiles_of("aF", "middle") + shores)
+    == fixed(sketched_lake(30), tiles_of("aF", "middle"))
 }
 
 test "some guess at what lies beyond a neighbor gives it the shape that it has" (
@@ -322,7 +304,7 @@ test "some guess at what lies beyond a neighbor gives it the shape that it has" 
 ) {
   tile_set = tiles.parse(pond_tiles)
   rows = is_grass.map(row => row.map(cell => if cell { "." } else { "~" }).join(""))
-  grid = grid_of(tile_set, rows.map(row => row[..]))
+  grid = grid_of(tile_set, rows)
   place = Neighborhood.of(tile_set, grid, Position { x: 2, y: 2 })
   for side in Side.all {
     neighbor = Neighborhood.of(tile_set, grid, place.at.step(side))

@@ -1,48 +1,32 @@
 import random
-import ./drawing { drawn, grid_of }
+import ./drawing { cell_of, fixed, fixed_with, grid_of, sketched_lake, tiles_of }
 import ./grid { Cell, Grid }
 import ./fixer
 import ./repairs
 import ./tiles
-
-// Returns a tile set that has a picture of this shape for each letter.
-fn tile_text_of(letters: Str, shape: Str) -> Text {
-  pictures = letters.char_list().map(letter => "{letter} water blocked {shape}\n").join("")
-  ". grass walkable any\n~ water blocked sketch\n{pictures}"
-}
-
-fn tile_set_of(letters: Str, shape: Str) -> tiles.TileSet {
-  tiles.parse(tile_text_of(letters, shape))
-}
-
-fn fixed(rows: [Str], letters: Str, shape: Str) -> List<Text> {
-  tile_set = tile_set_of(letters, shape)
-  drawn(fixer.fix(tile_set, grid_of(tile_set, rows)).grid).split('/').map(row => copy row)
-}
 
 fn has_repeat(row: Str) -> Bool {
   any i in 1..row.size { row[i - 1] == row[i] }
 }
 
 test "three pictures never repeat along a straight edge, and are used about equally" {
-  shore = fixed([".".repeat(600), "~".repeat(600)], "abc", "n")[1]
+  shore = fixed([".".repeat(600), "~".repeat(600)], tiles_of("abc", "n"))[1]
   expect not has_repeat(shore)
   for letter in ["a", "b", "c"] { expect 160 <= shore.count(letter) <= 240 }
 
-  bank = fixed(List.filled(200, ".~"), "abc", "w").join("").replace(".", "")
+  bank = fixed(List.filled(200, ".~"), tiles_of("abc", "w")).join("").replace(".", "")
   expect not has_repeat(bank)
 }
 
-test "three loose pictures never repeat at the ends of an edge either" {
+test "three loose pictures never repeat along an edge, right to its ends" {
   (grass, water) = (".".repeat(700), ".~~~~~~".repeat(100))
   height = each(1, 3)
-  rows = [grass[..]] + List.filled(height, water[..]) + [grass[..]]
-  expect not has_repeat(fixed(rows, "abc", "any")[1])
+  rows = [grass] + List.filled(height, water) + [grass]
+  expect not has_repeat(fixed(rows, tiles_of("abc", "any"))[1])
 }
 
 test "five pictures never repeat in open water" {
-  row = "~".repeat(40)
-  lake = fixed(List.filled(40, row[..]), "abcde", "middle")
+  lake = fixed(sketched_lake(40), tiles_of("abcde", "middle"))
   expect not lake.any(has_repeat)
   for y in 1..40 {
     for x in 0..40 { expect lake[y][x] != lake[y - 1][x] }
@@ -52,36 +36,40 @@ test "five pictures never repeat in open water" {
 }
 
 test "two pictures neither run on nor just take turns" {
-  shore = fixed([".".repeat(600), "~".repeat(600)], "ab", "n")[1]
+  shore = fixed([".".repeat(600), "~".repeat(600)], tiles_of("ab", "n"))[1]
   expect has_repeat(shore) and not shore.contains("aaaa") and not shore.contains("bbbb")
 }
 
 test "a new tile differs from the designer's beside it, and from the next new one" {
   rows = [".".repeat(300), each("a~~", "b~~", "a~b~").repeat(100).first_bytes(300)]
-  expect not has_repeat(fixed(rows.map(row => row[..]), "abc", "n")[1])
+  expect not has_repeat(fixed(rows, tiles_of("abc", "n"))[1])
 }
 
 test "two new tiles between finished ones differ, given a fourth picture" {
-  expect not has_repeat(fixed([".".repeat(300), "a~~b~~".repeat(50)], "abcd", "n")[1])
+  expect not has_repeat(fixed([".".repeat(300), "a~~b~~".repeat(50)], tiles_of("abcd", "n"))[1])
 }
 
 test "a pond that grows by a row gets as varied a shore as a fresh one" {
   letters = each("ab", "abc")
   (grass, sketch) = (".".repeat(60), "~".repeat(60))
-  old_shore = each("a".repeat(60), fixed([grass, grass, sketch], letters, "n")[2])
-  expect fixed([grass, sketch, old_shore], letters, "n")[1]
-    == fixed([grass, sketch], letters, "n")[1]
+  old_shore = each("a".repeat(60), fixed([grass, grass, sketch], tiles_of(letters, "n"))[2])
+  expect fixed([grass, sketch, old_shore], tiles_of(letters, "n"))[1]
+    == fixed([grass, sketch], tiles_of(letters, "n"))[1]
 }
 
 test "a loose picture is repeated across its edge sooner than along it" {
   (grass, behind) = (".".repeat(300), "b".repeat(300))
-  expect fixed([grass, " a~".repeat(100), behind], "ab", "any")[1] == " ab".repeat(100)
-  expect not has_repeat(fixed([grass, "~".repeat(300), behind], "abc", "n?")[1])
+  expect fixed([grass, " a~".repeat(100), behind], tiles_of("ab", "any"))[1] == " ab".repeat(100)
+  expect not has_repeat(fixed([grass, "~".repeat(300), behind], tiles_of("abc", "n?"))[1])
 }
 
-test "the designer's own repeats are kept" { expect fixed(["...", "aaa"], "abc", "n")[1] == "aaa" }
+test "the designer's own repeats are kept" {
+  expect fixed(["...", "aaa"], tiles_of("abc", "n"))[1] == "aaa"
+}
 
-test "a lone picture is used even beside itself" { expect fixed(["a~~"], "a", "middle") == ["aaa"] }
+test "a lone picture is used even beside itself" {
+  expect fixed(["a~~"], tiles_of("a", "middle")) == ["aaa"]
+}
 
 const size = 8
 type Offset = i32 where it <= i32.max_value() - size
@@ -107,7 +95,7 @@ fn Site.fixed(self, rows: [Text], letters: Str, shape: Str) -> List<Text> {
     }
   }
 
-  codes = repairs.repair(tile_set_of(letters, shape), file).text
+  codes = repairs.repair(tiles.parse(tiles_of(letters, shape)), file).text
     .lines()
     .filter(line => not line.starts_with("room"))
     .flat_map(line => line.words().map(word => copy word))
@@ -147,7 +135,7 @@ test "three pictures never repeat along any straight edge, wherever its rooms li
 
 test "five pictures never repeat in the open, wherever its rooms lie" (site: Site) {
   for shape in ["middle", "n? se?", "any"] {
-    lake = site.fixed(List.filled(size, "~".repeat(size)), "abcde", shape)
+    lake = site.fixed(sketched_lake(size), "abcde", shape)
     expect not (lake + transposed(lake)).any(row => has_repeat(row) or row.contains("~"))
   }
 }
@@ -231,7 +219,7 @@ fn patchy_shore(tile_text: Str, letters: Str, land: Str, facing: Side) -> List<(
     (x, y) = if facing.dx == 0 { (along, 0) } else { (0, along) }
     (at, behind) = (Position { x, y }, Position { x: x - facing.dx, y: y - facing.dy })
     shore.push((at, behind))
-    grid[at.step(facing)] = cell_of(tile_set, land, false)
+    grid[at.step(facing)] = cell_of(tile_set, land)
     for (place, pins_in_ten) in [(at, 1), (behind, 8)] {
       index = rng.below(codes.size)
       grid[place] = cell_of(tile_set, codes[index..=index], rng.below(10) < pins_in_ten)
@@ -242,10 +230,6 @@ fn patchy_shore(tile_text: Str, letters: Str, land: Str, facing: Side) -> List<(
   shore.map(((at, behind)) => (grid[at], after[at], after[behind]))
 }
 
-fn cell_of(tile_set: tiles.TileSet, code: Str, is_pinned: Bool) -> Cell {
-  Cell { tile: tile_set.find(code) else panic("the test's tile set has each code"), is_pinned }
-}
-
 test "four or more pictures without a '?' fill any gap in a shore, whatever lies behind it" {
   letters = each("abcd", "abcde", "abcdef")
   facing = each(Side.n, :e, :s, :w)
@@ -253,17 +237,17 @@ test "four or more pictures without a '?' fill any gap in a shore, whatever lies
   // Along the beach, the pictures either name the sand or only stand in.
   (land, name) = each((".", ""), (",", ":sand"), (",", ""))
   shape = "{facing.name}{name}"
-  more = ", sand walkable any\nL water walkable n:sand\nR water blocked {shape} rare\n"
-  shore = patchy_shore(tile_text_of(letters, shape) + more, letters, land, facing)
+  more = "L water walkable n:sand\nR water blocked {shape} rare\n"
+  shore = patchy_shore(tiles_of(letters, shape) + more, letters, land, facing)
   for index in 1..shore.size {
     ((was, now, _), (next_was, next, _)) = (shore[index - 1], shore[index])
     expect now.tile != next.tile or now.tile.code == "l" or (now == was and next == next_was)
   }
 }
 
-test "a pin behind the shore is still avoided, given six pictures or finished tiles on both sides" {
+test "a pin behind the shore is avoided, given six pictures or finished tiles on both sides" {
   letters = each("abcd", "abcde", "abcdef")
-  shore = patchy_shore(tile_text_of(letters, "n"), letters, ".", :n)
+  shore = patchy_shore(tiles_of(letters, "n"), letters, ".", :n)
   for index in 1..shore.size - 1 {
     (was, now, behind) = shore[index]
     is_alone = [index - 1, index + 1].all(other => shore[other].0 == shore[other].1)
@@ -283,10 +267,9 @@ data TouchUp { uses: List<Int>, repeats: Int }
 // Finishes a square lake, moves it 1,000 cells east, and sketches some of its cells again.
 fn TouchUp.of(tile_text: Str, letters: Str, width: Int, percent: Int) -> TouchUp {
   tile_set = tiles.parse(tile_text)
-  sketch = cell_of(tile_set, "~", false)
-  rows = List.filled(width, "~".repeat(width))
+  sketch = cell_of(tile_set, "~")
   var rng = random.new(4), moved = Grid()
-  for at, cell in fixer.fix(tile_set, grid_of(tile_set, rows.map(row => row[..]))).grid {
+  for at, cell in fixer.fix(tile_set, grid_of(tile_set, sketched_lake(width))).grid {
     moved[Position { x: at.x + 1000, y: at.y }] = if rng.below(100) < percent {
       sketch
     } else {
@@ -314,7 +297,7 @@ fn TouchUp.is_even(self) -> Bool {
 }
 
 test "touching up a tenth of a lake uses eight pictures evenly, and hardly ever repeats" {
-  touch_up = TouchUp.of(tile_text_of("abcdefgh", "middle"), "abcdefgh", 300, 10)
+  touch_up = TouchUp.of(tiles_of("abcdefgh", "middle"), "abcdefgh", 300, 10)
   expect touch_up.is_even()
   expect touch_up.repeats * 1000 < touch_up.uses.sum()
 }
@@ -322,7 +305,7 @@ test "touching up a tenth of a lake uses eight pictures evenly, and hardly ever 
 test "touch-ups in the open are even with any five or more pictures, however much is sketched" {
   letters = "abcdefghijklmnop"[..each(5, 6, 7, 9, 12, 16)]
   (shape, width, percent) = each(("middle", 240, 10), ("any", 120, 40), ("n? se?", 90, 80))
-  tile_text = "{tile_text_of(letters, shape)}F water blocked {shape} rare"
+  tile_text = "{tiles_of(letters, shape)}F water blocked {shape} rare"
   touch_up = TouchUp.of(tile_text, letters, width, percent)
   expect touch_up.is_even()
 
@@ -350,9 +333,9 @@ fn Patch.fixed(self, tile_set: tiles.TileSet, code: Str) -> (Text, Text) {
 
   cells[2 + @side.dy][2 + @side.dx] = code.char_list()[0]
   rows = cells.map(row => row.map(cell => "{cell}").join(""))
-  after = fixer.fix(tile_set, grid_of(tile_set, rows.map(row => row[..]))).grid
-  middle = Position { x: 2, y: 2 }
-  (after[middle].tile.code, after[middle.step(@side)].tile.code)
+  after = fixed_with(rows, tile_set)
+  (x, y) = (2 + @side.dx, 2 + @side.dy)
+  (after[2][2..=2], after[y][x..=x])
 }
 
 test "a neighbor's picture is avoided, unless it would be replaced whatever lay beyond it" {
@@ -369,7 +352,7 @@ test "a neighbor's picture is avoided, unless it would be replaced whatever lay 
     "e? s:grass w?",
   )
   side = each(Side.n, :e, :s, :w)
-  tile_set = tiles.parse("{tile_text_of("abcde", shape)}x water blocked any\n")
+  tile_set = tiles.parse("{tiles_of("abcde", shape)}x water blocked any\n")
   for near in 0..512 {
     patch = Patch { side, near }
     if patch.is_grass(0, 0) or patch.is_grass(side.dx, side.dy) { continue }
@@ -383,24 +366,20 @@ test "a neighbor's picture is avoided, unless it would be replaced whatever lay 
 }
 
 test "a neighbor's picture is avoided if it fits only because of a join" {
-  tile_set = tiles.parse("{tile_text_of("ab", "middle")}water joins grass")
   rows = [".".repeat(60), "a~".repeat(30)]
-  expect drawn(fixer.fix(tile_set, grid_of(tile_set, rows.map(row => row[..]))).grid)
-    == "{rows[0]}/{"ab".repeat(30)}"
+  expect fixed(rows, "{tiles_of("ab", "middle")}water joins grass") == [rows[0], "ab".repeat(30)]
 }
 
 test "three pictures that name a terrain never repeat along it" {
-  tile_set = tile_set_of("abc", each("n:grass", "n:grass e? w?"))
+  tile_text = tiles_of("abc", each("n:grass", "n:grass e? w?"))
   rows = [".".repeat(300), each("~", "a~~", "a~b~").repeat(300).first_bytes(300)]
-  shore = drawn(fixer.fix(tile_set, grid_of(tile_set, rows.map(row => row[..]))).grid)[301..]
+  shore = fixed(rows, tile_text)[1]
   expect not has_repeat(shore) and not shore.contains("~")
 }
 
 // Once a lily names sand, these pictures are only stand-ins along a beach.
-fn beach_fixed(rows: [Str], letters: Str, shape: Str, more: Str = "") -> Text {
-  tile_text = "{tile_text_of(letters, shape)}, sand walkable any\nL water blocked n:sand +lily\n"
-  tile_set = tiles.parse(tile_text + more)
-  drawn(fixer.fix(tile_set, grid_of(tile_set, rows)).grid).cut('/').1 else ""
+fn beach_tiles(letters: Str, shape: Str) -> Text {
+  "{tiles_of(letters, shape)}L water blocked n:sand +lily\n"
 }
 
 test "stand-ins are varied just as pictures that fit are, beside finished ones too" {
@@ -408,19 +387,18 @@ test "stand-ins are varied just as pictures that fit are, beside finished ones t
   shape = each("n", "n e? w?")
   shore = each("~~~~~~", "a~a~b~", "a~~b~~", "ab~~~~").repeat(20)
   for land in [",".repeat(120), ",,.,.".repeat(24)] {
-    expect beach_fixed([land, shore], letters, shape)
-      == fixed([".".repeat(120), shore], letters, shape)[1]
+    expect fixed([land, shore], beach_tiles(letters, shape))[1]
+      == fixed([".".repeat(120), shore], tiles_of(letters, shape))[1]
   }
 }
 
 test "a plain picture isn't avoided where a new beach is sure to replace it" {
   land = ".,".repeat(60)
-  expect beach_fixed([land, "~a".repeat(60)], "abc", "n", "s water blocked n:sand")
-    == beach_fixed([land, "~~".repeat(60)], "abc", "n", "s water blocked n:sand")
+  tile_text = "{beach_tiles("abc", "n")}s water blocked n:sand"
+  expect fixed([land, "~a".repeat(60)], tile_text) == fixed([land, "~~".repeat(60)], tile_text)
 }
 
 test "a stand-in is avoided if it stays only because of what lies beyond it" {
-  more = "s water blocked n:sand\nt water blocked n:sand e"
-  expect beach_fixed([".., ".repeat(60), " ~a,".repeat(60)], "ab", "n e?", more)
-    == " ba,".repeat(60)
+  tile_text = "{beach_tiles("ab", "n e?")}s water blocked n:sand\nt water blocked n:sand e"
+  expect fixed([".., ".repeat(60), " ~a,".repeat(60)], tile_text)[1] == " ba,".repeat(60)
 }
