@@ -45,7 +45,7 @@ test "the lowest and highest X and Y are accepted, and a room may reach past the
     == [(x, y), (x + 1, y), (x, y + 1), (x + 1, y + 1)]
 }
 
-test "a mistake is refused with its line" {
+test "a mistake in a level is refused with its line" {
   (file, line, complaint) = each(
     ("// nothing yet\n", 1, "the level has no rooms"),
     (". .\n", 1, "before the first row"),

@@ -313,7 +313,7 @@ test "fish turn up below lilies that get an ordinary picture against the sand" w
   })
 }
 
-test "a fish may then land beside a rare lily, but not beside a frog that's always rare"
+test "a fish may land beside a lily that's only sometimes rare, but not a frog that always is"
     with scenarios {
   more = ".. grass walkable any\nFF water blocked sketch +frog\nF8 water blocked n rare +frog\n"
   (typed, shore, below) = each(("LL", "L8", "wF"), ("FF", "F8", "w5"))
@@ -407,7 +407,8 @@ test "a tile set that has '//' for a code is refused, so no row vanishes" with s
   })
 }
 
-test "every other comment stays a comment, in both kinds of file" with scenarios {
+test "a comment that isn't a tile's line with '//' for its code is skipped in both kinds of file"
+    with scenarios {
   tiles = """
     // The walkable tiles
     .. grass walkable any // slope walkable any
@@ -433,7 +434,8 @@ test "a name that ends in a direction mark is refused, with the mark's number" w
   with_tool(() => expect_refusal(tiles, "room a at 0 0\n~~\n", complaint))
 }
 
-test "a code, a room's name or a comment may hold one, and a name a non-joiner" with scenarios {
+test "a code, a room or a comment may hold a direction mark, and a name a non-joiner"
+    with scenarios {
   tiles = "// pasted\u{200f}\n~\u{200f} מים blocked sketch +a\u{200c}b // \u{200f}\n"
   (room, printed) = each(("a", "a"), ("a\u{200f}", "a\u{fffd}"))
   stdout = """
@@ -643,7 +645,7 @@ test "a read-only level that needs no change gets its usual report and exit code
   })
 }
 
-test "in a read-only folder too, only a level that needs changes is refused" with scenarios {
+test "in a read-only folder, only a level that needs changes is refused" with scenarios {
   scenarios.run(
     main,
     autostart: false,

@@ -20,7 +20,7 @@ test "every cell and every finding is what the model allows" (world: World) {
 
 // Few cells of a generated world choose between a rare picture and an ordinary one, as most do
 // here.
-test "so it is in a sketched lake with a rare picture for the middle and the shore" (world: World) {
+test "a sketched lake with rare pictures is corrected as the model allows" (world: World) {
   var lake = World { ..world, redrawings: [], is_rare: [false; 18] }
   for stock in [Stock.w0, :w3] { lake.is_rare[Int(stock)] = true }
   for edit row in lake.cells {
@@ -121,7 +121,7 @@ test "whatever its neighbors, a cell is fixed once the line that was listed for 
   }
 }
 
-test "so is one that needs names, even if only a tile of another kind has them" {
+test "a listed line with names fixes its cell, even if only a tile of another kind has those names" {
   tile_text = ". grass walkable any\n, sand walkable any\n~ water blocked sketch\nL water walkable ne:sand +lily\n"
   tile_set = tiles.parse(tile_text)
   for digits in 0..Int(3).pow(8) {

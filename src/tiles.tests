@@ -31,7 +31,7 @@ test "a bridge and a lily aren't of the same kind as plain water" {
   expect tile_set.of_kind(Kind { ..water, terrain: "lava" }).is_empty()
 }
 
-test "a mistake is refused with its line" {
+test "a mistake in a tile set is refused with its line" {
   (line, complaint) = each(
     ("a grass walkable any", "defined twice"),
     ("b grass walkable", "expected CODE TERRAIN"),
