@@ -12,6 +12,16 @@ pub const tile_text = """
   L0 water blocked  middle +lily
   """
 
+const pond_tiles = """
+  .. grass walkable any
+  ~~ water blocked sketch
+  w4 water blocked w
+  w5 water blocked middle
+  w6 water blocked e
+  L5 water blocked middle +lily
+
+  """
+
 // One river, with a bank in each room.
 pub const sketched = "room west at 0 0\n.. ~~ // bank\n\nroom east at 2 0\nww w0! ~~ ..\n"
 pub const corrected = "room west at 0 0\n.. ww // bank\n\nroom east at 2 0\nw0 w0! we ..\n"
@@ -77,6 +87,30 @@ test "shapes that aren't drawn are listed, and the rest is still corrected" with
   })
 }
 
+test "--check reads byte order marks, Windows line endings and tabs" with scenarios {
+  tiles = "\u{feff}{pond_tiles.replace("\n", "\r\n")}"
+  level = "\u{feff}room far at 2147483647 -2147483648\r\n~~\t~~ // past the range\r\n\r\n"
+    + "room far at 2147483646 -2147483648\r\n..\r\nroom near at -2147483648 -2147483648\r\n\tw4"
+  report = """
+    level:2: room far, row 1, column 1: would replace ~~ with w4
+    level:2: room far, row 1, column 2: would replace ~~ with w5
+    level:7: room near, row 1, column 1: would replace w4 with w5
+    level: 3 tiles to replace, 0 not drawn
+    """
+  with_tool(() => expect_check(tiles, level, report))
+}
+
+test "--check lists neither a pinned tile nor a loose one that fits" with scenarios {
+  tiles = "{pond_tiles}w? water blocked e? w?\nw* water blocked any\n"
+  level = "room a at 0 0\n.. ~~ .. ~~ w* .. ~~! .. L5! ..\n"
+  report = """
+    level:2: room a, row 1, column 2: would replace ~~ with w?
+    level:2: room a, row 1, column 4: would replace ~~ with w4
+    level: 2 tiles to replace, 0 not drawn
+    """
+  with_tool(() => expect_check(tiles, level, report))
+}
+
 test "a wrong command line changes nothing" with scenarios {
   with_tool(() => {
     expect run_command("river tiles") == CommandResult {
@@ -91,7 +125,8 @@ test "a wrong command line changes nothing" with scenarios {
 
     expect run_command("gone river")
       == CommandResult { exit_code: 2, stderr: "tilefix: gone: no such file or folder\n" }
-    expect run_command("tiles").exit_code == 2
+    no_level = run_command("tiles")
+    expect no_level.exit_code == 2 and no_level.stdout == "" and no_level.stderr.contains("LEVEL")
     expect run_command("--help").stdout.contains("usage")
     expect read_file("tiles") == tile_text and read_file("river") == sketched
   })
@@ -158,5 +193,39 @@ test "a level that can't be used is left alone, and the others are corrected" wi
 
     expect read_file("typo") == typo and read_file("gone") is none
     expect read_file("river") == corrected
+  })
+}
+
+test "each level that can be used gets its own report, in the order given" with scenarios {
+  typo = "room a at 0 0\n~~ ~~\n~~ w9\n"
+  listed = "east:2: room a, row 1, column 3: not drawn: water blocked w +lily"
+  with_files([("tiles", pond_tiles), ("typo", typo)], () => {
+    write_file("west", "room a at 0 0\n.. ~~ ~~\n")
+    write_file("east", "room a at 0 0\n~~ .. L5\n")
+    expect run_command("tiles west typo gone east") == CommandResult {
+      exit_code: 2,
+      stdout: "west: 2 tiles replaced, 0 not drawn\n{listed}\neast: 1 tile replaced, 1 not drawn\n",
+      stderr: "tilefix: typo:3: 'w9' isn't in the tile set\ntilefix: gone: no such file or folder\n",
+    }
+
+    expect read_file("west") == "room a at 0 0\n.. w4 w5\n"
+    expect read_file("east") == "room a at 0 0\nw6 .. L5\n"
+    expect read_file("typo") == typo
+
+    stdout = """
+      west: 0 tiles to replace, 0 not drawn
+      {listed}
+      east: 0 tiles to replace, 1 not drawn
+
+      """
+    expect run_command("--check tiles west east") == CommandResult { exit_code: 1, stdout }
+  })
+}
+
+test "a level whose rooms overlap is refused at the row where they do" with scenarios {
+  level = "room hall at 0 0\n.. ~~\nroom yard at 1 -1\n~~\n~~\n"
+  stderr = "tilefix: level:5: room 'yard' overlaps room 'hall' at 1 0\n"
+  with_files([("tiles", pond_tiles), ("level", level)], () => {
+    expect run_command("tiles level") == CommandResult { exit_code: 2, stderr }
   })
 }

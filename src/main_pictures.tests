@@ -329,3 +329,68 @@ test "four shore pictures fill a gap that has one of them pinned behind it" with
       == CommandResult { stdout: "level: 0 tiles to replace, 0 not drawn\n" }
   })
 }
+
+test "gaps in a shore with pins behind it get exactly the expected pictures" with scenarios {
+  tiles = """
+    .. grass walkable any
+    ~~ water blocked sketch
+    w5 water blocked middle
+    na water blocked n
+    nb water blocked n
+    nc water blocked n
+    nd water blocked n
+    """
+  level = """
+    room shore at 0 0
+    .. .. ..  .. ..  ..  .. .. ..  ..
+    na ~~ ~~  nc ~~  ~~  nb ~~ ~~  nd
+    w5 w5 nd! w5 na! nd! w5 w5 nc! w5
+    """
+  report = """
+    level:3: room shore, row 2, column 2: would replace ~~ with nb
+    level:3: room shore, row 2, column 3: would replace ~~ with nd
+    level:3: room shore, row 2, column 5: would replace ~~ with nd
+    level:3: room shore, row 2, column 6: would replace ~~ with na
+    level:3: room shore, row 2, column 8: would replace ~~ with nd
+    level:3: room shore, row 2, column 9: would replace ~~ with na
+    level: 6 tiles to replace, 0 not drawn
+    """
+  with_tool(() => expect_check(tiles, level, report))
+}
+
+test "a touch-up in a lake of eight pictures gets exactly the expected ones" with scenarios {
+  tiles = """
+    ~ water blocked sketch
+    a water blocked middle
+    b water blocked middle
+    c water blocked middle
+    d water blocked middle
+    e water blocked middle
+    f water blocked middle
+    g water blocked middle
+    h water blocked middle
+    """
+  level = """
+    room lake at 0 0
+    a b c d e f g h
+    c ~ ~ f ~ ~ a b
+    e ~ ~ h ~ b ~ d
+    g h ~ b c ~ ~ f
+    a b c d e f g h
+    """
+  report = """
+    level:3: room lake, row 2, column 2: would replace ~ with g
+    level:3: room lake, row 2, column 3: would replace ~ with e
+    level:3: room lake, row 2, column 5: would replace ~ with b
+    level:3: room lake, row 2, column 6: would replace ~ with d
+    level:4: room lake, row 3, column 2: would replace ~ with f
+    level:4: room lake, row 3, column 3: would replace ~ with g
+    level:4: room lake, row 3, column 5: would replace ~ with d
+    level:4: room lake, row 3, column 7: would replace ~ with f
+    level:5: room lake, row 4, column 3: would replace ~ with a
+    level:5: room lake, row 4, column 6: would replace ~ with g
+    level:5: room lake, row 4, column 7: would replace ~ with d
+    level: 11 tiles to replace, 0 not drawn
+    """
+  with_tool(() => expect_check(tiles, level, report))
+}

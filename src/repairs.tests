@@ -135,9 +135,10 @@ test "a listed line with names fixes its cell, even if only a tile of another ki
   }
 }
 
-// The model allows any of the best pictures, so the tests below pin the very ones that are chosen.
-// Each checksum covers the whole corrected text and every finding of 100 random levels. If one
-// changes, designers get other results from the same files, so only update it if that's intended.
+// The model allows any of the best pictures, so the tests below record the very ones that are
+// chosen. Each checksum covers the whole corrected text and every finding of 100 random levels. If
+// one changes, designers get other results from the same files, so only update it if that's
+// intended.
 const plain_shapes: List<Text> = [
   "middle", "n", "w", "n w", "ne", "n?", "n se? sw?", "n? e? w?", "s e? nw?", "any",
 ]
@@ -145,30 +146,30 @@ const plain_shapes: List<Text> = [
 const named_shapes: List<Text> = ["n:sand", "n:sand e? w?", "w:sand n?", "ne:sand"]
 const all_shapes = plain_shapes + named_shapes
 
-test "a tile set with no joins or names gives the pinned text and findings" {
+test "a tile set with no joins or names gives the recorded text and findings" {
   expect Sample { shapes: plain_shapes }.checksum() == 1822010591
 }
 
-test "a tile set with names or a join gives the pinned text and findings" {
+test "a tile set with names or a join gives the recorded text and findings" {
   expect Sample {}.checksum() == 769249074
   expect Sample { more_lines: "water joins grass\n" }.checksum() == 688785793
 }
 
-test "a fresh sketch with a rare picture gives the pinned text and findings" {
+test "a fresh sketch with a rare picture gives the recorded text and findings" {
   fish = "f water blocked middle rare\nw water blocked middle\n"
   expect Sample { more_lines: fish, is_fresh: true }.checksum() == 1181245721
 }
 
-test "rare pictures among finished tiles give the pinned text and findings" {
+test "rare pictures among finished tiles give the recorded text and findings" {
   expect Sample { rare_one_in: 3, width: 30 }.checksum() == 3709590865
 }
 
-test "a few rare pictures and a join give the pinned text and findings" {
+test "a few rare pictures and a join give the recorded text and findings" {
   joined = Sample { rare_one_in: 8, width: 30, more_lines: "water joins grass\n" }
   expect joined.checksum() == 31024126
 }
 
-test "touch-ups with many pictures give the pinned text and findings" {
+test "touch-ups with many pictures give the recorded text and findings" {
   many = Sample { shapes: ["middle", "n", "w", "any"], most_alike: 9, width: 30 }
   expect many.checksum() == 1225970063
 }
