@@ -42,30 +42,41 @@ fn Plan.pick(
   claim is_beside(place, choices[@choice(place.at)]) or result == @choice(place.at)
 
   planned = @choice(place.at)
-  (times_along, times) = times_beside(place, choices[planned])
-  if times == 0 { return planned }
+  held = held_beside(place, choices[planned])
+  if held.anywhere == 0 { return planned }
 
   // The designer has put that picture next door, so take one that isn't there or planned there.
-  new_sides = @rivals.filter(side => is_unsettled(interchangeable, place, side))
-  planned_beside = new_sides.map(side => (@choice(place.at.step(side)), @shape.runs_toward(side)))
+  rivals = @rival_sides
+    .filter(side => is_unsettled(interchangeable, place, side))
+    .map(side => @rival_on(side, @choice(place.at.step(side))))
 
   // Two new neighbors that both leave the plan may well meet, if they have few pictures. So for a
   // repeat across their edge, only the dark square does.
-  has_new_along = planned_beside.any(((_, is_in_line)) => is_in_line)
-  if times_along == 0 and @count < 5 and is_light(place.at) and has_new_along { return planned }
+  has_rival_along = rivals.any(rival => rival.is_along)
+  if held.along == 0 and @count < 5 and is_light(place.at) and has_rival_along { return planned }
 
-  @detour(choices, place, planned, new_sides, planned_beside)
+  @detour(choices, place, planned, rivals)
 }
 
-// Returns the picture that's least likely to repeat. The neighbors on `new_sides` are about to get
-// one too, and `planned_beside` has each one's planned picture, and whether it lies along the edge.
+// What counts against a picture in a detour. Each field outranks all of those below it.
+data Cost {
+  held_along: Int,        // neighbors along the edge that hold it
+  planned_along: Int,     // rivals along the edge that it's planned for
+  trespasses: Bool,       // whether it's in a rival's share
+  held_anywhere: Int,     // neighbors on any side that hold it
+  planned_anywhere: Int,  // rivals on any side that it's planned for
+  risk: Int,              // how likely a rival is to leave the plan for it too
+}
+
+Cost is Ordered
+
+// Returns the picture that's least likely to repeat. The `rivals` are about to get one too.
 fn Plan.detour(
   self,
   choices: [Frozen<Tile>],
   place: Neighborhood,
   planned: Int,
-  new_sides: [Side],
-  planned_beside: [(Int, Bool)],
+  rivals: [Rival],
 ) -> Int {
   proved require @count == choices.size
   claim 0 <= result < @count
@@ -73,18 +84,24 @@ fn Plan.detour(
   claim if @has_shares(choices) {
     every free in 0..@count {
       if not is_along(place, choices[free])
-          and repeats(planned_beside, free).0 == 0
-          and not @trespasses(place.at, free, planned, planned_beside) {
-        not @trespasses(place.at, result, planned, planned_beside)
+          and repeats(rivals, free).along == 0
+          and not @trespasses(place.at, free, planned, rivals) {
+        not @trespasses(place.at, result, planned, rivals)
       }
     }
   }
 
   has_shares = @has_shares(choices)
   cheapest(@count, @first_tried(place.at), index => {
-    (held, new) = (times_beside(place, choices[index]), repeats(planned_beside, index))
-    trespasses = has_shares and @trespasses(place.at, index, planned, planned_beside)
-    (held.0, new.0, trespasses, held.1, new.1, @risk(place, new_sides, index, choices[index]))
+    (held, planned_beside) = (held_beside(place, choices[index]), repeats(rivals, index))
+    Cost {
+      held_along: held.along,
+      planned_along: planned_beside.along,
+      trespasses: has_shares and @trespasses(place.at, index, planned, rivals),
+      held_anywhere: held.anywhere,
+      planned_anywhere: planned_beside.anywhere,
+      risk: @risk(place, rivals, index, choices[index]),
+    }
   })
 }
 
@@ -96,7 +113,7 @@ fn Plan.first_tried(self, at: Position) -> Int {
 }
 
 // Ranks a picture by how likely it is that a new neighbor leaves the plan for it too.
-fn Plan.risk(self, place: Neighborhood, new_sides: [Side], index: Int, tile: Tile) -> Int {
+fn Plan.risk(self, place: Neighborhood, rivals: [Rival], index: Int, tile: Tile) -> Int {
   // Light and dark squares start from opposite ends, though that favors the pictures there.
   if @count < 5 or not @shape.is_open() {
     return if is_light(place.at) { index } else { -index }
@@ -104,9 +121,9 @@ fn Plan.risk(self, place: Neighborhood, new_sides: [Side], index: Int, tile: Til
 
   // With room to spare, only the dark square gives way, to what its neighbors would try first.
   if is_light(place.at) { return 0 }
-  turns = new_sides
-    .filter(side => not is_flanked(place, side, tile))
-    .map(side => (index - @first_tried(place.at.step(side))).floor_mod(@count))
+  turns = rivals
+    .filter(rival => not is_flanked(place, rival.side, tile))
+    .map(rival => (index - @first_tried(place.at.step(rival.side))).floor_mod(@count))
   @count - (turns.min() else @count)
 }
 
@@ -126,12 +143,12 @@ fn Plan.has_shares(self, choices: [Frozen<Tile>]) -> Bool {
 }
 
 // Whether this picture lies in a new neighbor's share.
-fn Plan.trespasses(self, at: Position, index: Int, own: Int, others: [(Int, Bool)]) -> Bool {
+fn Plan.trespasses(self, at: Position, index: Int, own: Int, rivals: [Rival]) -> Bool {
   require 0 <= index < @count
   claim never panics
   claim terminates
 
-  others.any(((other, _)) => not @is_share(at, index, own, other))
+  rivals.any(rival => not @is_share(at, index, own, rival.planned))
 }
 
 // Two new neighbors share out the pictures. Each has the one that's planned for it, `own` here and
@@ -177,13 +194,14 @@ fn holds(place: Neighborhood, side: Side, tile: Tile) -> Bool {
   place.around[Int(side)] is some(other) and other.tile.code == tile.code and place.may_keep(side)
 }
 
-// Counts the neighbors that hold this picture: those along the edge, and all of them.
-fn times_beside(place: Neighborhood, tile: Tile) -> (Int, Int) {
-  claim 0 <= result.0 <= result.1
-  claim (result.0 > 0) == is_along(place, tile) and (result.1 > 0) == is_beside(place, tile)
+// Counts the neighbors that hold this picture.
+fn held_beside(place: Neighborhood, tile: Tile) -> Repeats {
+  claim 0 <= result.along <= result.anywhere
+  claim (result.along > 0) == is_along(place, tile)
+    and (result.anywhere > 0) == is_beside(place, tile)
 
   sides = edges.filter(side => holds(place, side, tile))
-  (sides.count(side => place.shape.runs_toward(side)), sides.size)
+  Repeats { along: sides.count(side => place.shape.runs_toward(side)), anywhere: sides.size }
 }
 
 // A north shore can repeat to its east and west, but not above or below itself. No picture can
@@ -193,14 +211,27 @@ fn can_repeat(choices: [Frozen<Tile>], shape: Shape, side: Side) -> Bool {
   not shape.has(side) and choices.any(tile => axis.all(end => tile.fit?.border(end) != :drawn))
 }
 
-// `count` is the number of pictures, and `rivals` are the sides on which they could repeat. A loose
+// `count` is the number of pictures, and `rival_sides` are where they could repeat. A loose
 // picture, such as `n?`, can repeat across an edge as well as along it.
-data Plan { count: Int, rivals: List<Side>, shape: Shape }
+data Plan { count: Int, rival_sides: List<Side>, shape: Shape }
 
 fn Plan.of(choices: [Frozen<Tile>], shape: Shape) -> Plan {
-  rivals = edges.filter(side => can_repeat(choices, shape, side))
-  Plan { count: choices.size, rivals, shape: shape.plain() }
+  rival_sides = edges.filter(side => can_repeat(choices, shape, side))
+  Plan { count: choices.size, rival_sides, shape: shape.plain() }
 }
+
+// A neighbor that may get one of the same pictures, and the index of the one that's planned for it.
+// `is_along` says whether it lies along the cell's edge, as every side does in the open.
+data Rival { side: Side, planned: Int, is_along: Bool }
+
+fn Plan.rival_on(self, side: Side, planned: Int) -> Rival {
+  Rival { side, planned, is_along: @shape.runs_toward(side) }
+}
+
+// How many neighbors a picture would repeat. A repeat along the edge outranks any other.
+data Repeats { along: Int, anywhere: Int }
+
+Repeats is Ordered
 
 // Think of a chessboard. The light squares roll a die, and each dark square takes the picture that
 // its light neighbors rolled least. With more pictures than rivals, that leaves no repeat at all.
@@ -208,24 +239,24 @@ fn Plan.of(choices: [Frozen<Tile>], shape: Shape) -> Plan {
 fn Plan.choice(self, at: Position) -> Int {
   claim 0 <= result < @count
   claim not is_light(at) or result == @roll(at)
-  claim if not is_light(at) and @count > @rivals.count(side => @shape.runs_toward(side)) {
-    every side in @rivals {
+  claim if not is_light(at) and @count > @rival_sides.count(side => @shape.runs_toward(side)) {
+    every side in @rival_sides {
       not @shape.runs_toward(side) or result != @roll(at.step(side))
     }
   }
 
   if is_light(at) { return @roll(at) }
-  rolls = @rivals.map(side => (@roll(at.step(side)), @shape.runs_toward(side)))
-  best = cheapest(@count, @roll(at), index => repeats(rolls, index))
+  rivals = @rival_sides.map(side => @rival_on(side, @roll(at.step(side))))
+  best = cheapest(@count, @roll(at), index => repeats(rivals, index))
 
-  spec free = unrolled(rolls, @count)
+  spec free = unplanned(rivals, @count)
   prove if free is some(index) {
-    repeats(rolls, index).0 == 0 and not (repeats(rolls, index) < repeats(rolls, best))
+    repeats(rivals, index).along == 0 and not (repeats(rivals, index) < repeats(rivals, best))
   }
 
-  prove if free is not none { repeats(rolls, best).0 == 0 }
+  prove if free is not none { repeats(rivals, best).along == 0 }
   prove if free is not none {
-    every rolled in rolls { not rolled.1 or rolled.0 != best }
+    every rival in rivals { not rival.is_along or rival.planned != best }
   }
 
   best
@@ -233,18 +264,18 @@ fn Plan.choice(self, at: Position) -> Int {
 
 fn is_light(at: Position) -> Bool { (at.x % 2 == 0) == (at.y % 2 == 0) }
 
-// Counts the rivals that have this picture: those along the edge, and all of them.
-fn repeats(rolls: [(Int, Bool)], index: Int) -> (Int, Int) {
-  (
-    rolls.count(((roll, is_along)) => is_along and roll == index),
-    rolls.count(((roll, _)) => roll == index),
-  )
+// Counts the rivals that this picture is planned for.
+fn repeats(rivals: [Rival], index: Int) -> Repeats {
+  Repeats {
+    along: rivals.count(rival => rival.is_along and rival.planned == index),
+    anywhere: rivals.count(rival => rival.planned == index),
+  }
 }
 
 fn Plan.roll(self, at: Position) -> Int { at.roll(:picture, @count) }
 
 // Returns the index below `count` that costs least. A tie goes to the first from `start` on.
-fn cheapest<Cost: Ordered>(count: Int, start: Int, cost: fn(Int) -> Cost) -> Int {
+fn cheapest<T: Ordered>(count: Int, start: Int, cost: fn(Int) -> T) -> Int {
   require 0 <= start < count
   claim 0 <= result < count
   claim every index in 0..count { not (cost(index) < cost(result)) }

@@ -25,18 +25,18 @@ pub proof fn neighbors_differ(
 
   (plan, next_plan) = (Plan.of(choices, first.shape), Plan.of(choices, second.shape))
   prove plan.shape.runs_toward(side) and next_plan.shape.runs_toward(back)
-  prove plan.rivals.has(side) and next_plan.rivals.has(back)
-  prove plan.count > plan.rivals.count(rival => plan.shape.runs_toward(rival))
-  prove next_plan.count > next_plan.rivals.count(rival => next_plan.shape.runs_toward(rival))
+  prove plan.rival_sides.has(side) and next_plan.rival_sides.has(back)
+  prove plan.count > plan.rival_sides.count(toward => plan.shape.runs_toward(toward))
+  prove next_plan.count > next_plan.rival_sides.count(toward => next_plan.shape.runs_toward(toward))
   plans_differ(plan, next_plan, first.at, second.at, side)
 }
 
 // True if the plan has a picture that no light neighbor rolled along the edge, which runs on to
 // `side`.
 spec fn Plan.has_room(self, side: Side) -> Bool {
-  @rivals.has(side)
+  @rival_sides.has(side)
     and @shape.runs_toward(side)
-    and @count > @rivals.count(rival => @shape.runs_toward(rival))
+    and @count > @rival_sides.count(toward => @shape.runs_toward(toward))
 }
 
 spec fn opposite(side: Side) -> Side {
@@ -114,7 +114,7 @@ spec fn Plan.is_for_shore(self, side: Side) -> Bool {
   @count >= 4
     and @has_room(side)
     and @has_room(opposite(side))
-    and every rival in @rivals { rival == side or rival == opposite(side) }
+    and every toward in @rival_sides { toward == side or toward == opposite(side) }
 }
 
 proof fn a_shore_has_two_rivals(
@@ -164,11 +164,10 @@ proof fn keeps_to_its_share(
   prove every tile in interchangeable { not holds(place, side, tile) }
   prove is_unsettled(interchangeable, place, side)
   prove choices[0].looseness() == 0 and not plan.shape.is_open()
-  new_sides = plan.rivals.filter(rival => is_unsettled(interchangeable, place, rival))
+  new_sides = plan.rival_sides.filter(toward => is_unsettled(interchangeable, place, toward))
   prove new_sides.has(side)
-  planned_beside =
-    new_sides.map(rival => (plan.choice(at.step(rival)), plan.shape.runs_toward(rival)))
-  prove planned_beside.has((other, true))
+  rivals = new_sides.map(toward => plan.rival_on(toward, plan.choice(at.step(toward))))
+  prove rivals.has(Rival { side, planned: other, is_along: true })
   if new_sides.has(back) { plans_differ(plan, plan, at, at.step(back), back) }
 
   // Either the planned picture is free, or it's on the far side and the share's next one is.
@@ -186,32 +185,32 @@ proof fn keeps_to_its_share(
   prove 0 <= free < plan.count and free != other and plan.is_share(at, free, own, other)
   prove free == own or (holds(place, back, choices[own]) and not new_sides.has(back))
   prove not is_along(place, choices[free])
-  prove every planned in planned_beside {
-    planned.0 != free and plan.is_share(at, free, own, planned.0)
+  prove every rival in rivals {
+    rival.planned != free and plan.is_share(at, free, own, rival.planned)
   }
 
-  prove repeats(planned_beside, free).0 == 0
-  prove times_beside(place, choices[free]).0 == 0
-  prove not plan.trespasses(at, free, own, planned_beside)
-  prove picked == plan.detour(choices, place, own, new_sides, planned_beside)
-  prove not plan.trespasses(at, picked, own, planned_beside)
+  prove repeats(rivals, free).along == 0
+  prove held_beside(place, choices[free]).along == 0
+  prove not plan.trespasses(at, free, own, rivals)
+  prove picked == plan.detour(choices, place, own, rivals)
+  prove not plan.trespasses(at, picked, own, rivals)
   prove plan.is_share(at, picked, own, other)
 }
 
-// Finds a picture that no neighbor along the edge rolled. There's one if they're fewer than
+// Finds a picture that's planned for no rival along the edge. There's one if they're fewer than
 // `count`.
-spec fn unrolled(rolls: [(Int, Bool)], count: Int) -> Int? {
+spec fn unplanned(rivals: [Rival], count: Int) -> Int? {
   decreases count
   claim if result is some(index) {
-    0 <= index < count and rolls.count(((roll, is_along)) => is_along and roll == index) == 0
+    0 <= index < count and rivals.count(rival => rival.is_along and rival.planned == index) == 0
   } else {
-    rolls.count(((roll, is_along)) => is_along and roll < count) >= count
+    rivals.count(rival => rival.is_along and rival.planned < count) >= count
   }
 
   if count <= 0 { return none }
-  if rolls.count(((roll, is_along)) => is_along and roll == count - 1) == 0 {
+  if rivals.count(rival => rival.is_along and rival.planned == count - 1) == 0 {
     count - 1
   } else {
-    unrolled(rolls, count - 1)
+    unplanned(rivals, count - 1)
   }
 }
