@@ -51,9 +51,9 @@ spec fn opposite(side: Side) -> Side {
 proof fn plans_differ(plan: Plan, next_plan: Plan, at: Position, next: Position, side: Side) {
   require side is :n | :e | :s | :w and next == at.step(side) and plan.count == next_plan.count
   require plan.has_room(side) and next_plan.has_room(opposite(side))
-  require plan.choice(at) returns _
-  require next_plan.choice(next) returns _
-  claim plan.choice(at) != next_plan.choice(next)
+  require plan.planned_index(at) returns _
+  require next_plan.planned_index(next) returns _
+  claim plan.planned_index(at) != next_plan.planned_index(next)
 }
 
 // True if the cell lies on an edge that runs on to `side`, where a neighbor is about to get one of
@@ -107,7 +107,8 @@ pub proof fn gap_neighbors_differ(
   plans_differ(plan, plan, first.at, second.at, side)
   keeps_to_its_share(plan, choices, interchangeable, first, second.at, side)
   keeps_to_its_share(plan, choices, interchangeable, second, first.at, back)
-  prove plan.pick(choices, interchangeable, first) != plan.pick(choices, interchangeable, second)
+  prove plan.final_index(choices, interchangeable, first)
+    != plan.final_index(choices, interchangeable, second)
 }
 
 spec fn Plan.is_for_shore(self, side: Side) -> Bool {
@@ -145,18 +146,18 @@ proof fn keeps_to_its_share(
   require is_in_gap(choices, interchangeable, place, side) and next == at.step(side)
   require plan.count == choices.size and plan.shape == place.shape.plain()
   require plan.is_for_shore(side)
-  require plan.choice(next) returns _
-  require plan.pick(choices, interchangeable, place) returns _
+  require plan.planned_index(next) returns _
+  require plan.final_index(choices, interchangeable, place) returns _
 
   claim plan.is_share(
     at,
-    plan.pick(choices, interchangeable, place),
-    plan.choice(at),
-    plan.choice(next),
+    plan.final_index(choices, interchangeable, place),
+    plan.planned_index(at),
+    plan.planned_index(next),
   )
 
-  (own, other) = (plan.choice(at), plan.choice(next))
-  picked = plan.pick(choices, interchangeable, place)
+  (own, other) = (plan.planned_index(at), plan.planned_index(next))
+  picked = plan.final_index(choices, interchangeable, place)
   if picked == own { return }
 
   back = opposite(side)
@@ -166,7 +167,7 @@ proof fn keeps_to_its_share(
   prove choices[0].looseness() == 0 and not plan.shape.is_open()
   new_sides = plan.rival_sides.filter(toward => is_unsettled(interchangeable, place, toward))
   prove new_sides.has(side)
-  rivals = new_sides.map(toward => plan.rival_on(toward, plan.choice(at.step(toward))))
+  rivals = new_sides.map(toward => plan.rival_on(toward, plan.planned_index(at.step(toward))))
   prove rivals.has(Rival { side, planned: other, is_along: true })
   if new_sides.has(back) { plans_differ(plan, plan, at, at.step(back), back) }
 
@@ -192,7 +193,7 @@ proof fn keeps_to_its_share(
   prove repeats(rivals, free).along == 0
   prove held_beside(place, choices[free]).along == 0
   prove not plan.trespasses(at, free, own, rivals)
-  prove picked == plan.detour(choices, place, own, rivals)
+  prove picked == plan.detour_index(choices, place, own, rivals)
   prove not plan.trespasses(at, picked, own, rivals)
   prove plan.is_share(at, picked, own, other)
 }
