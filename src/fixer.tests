@@ -1,6 +1,5 @@
 import random
 import ./drawing { cell_of, fixed, grid_of, rows_of, sketched_lake, tiles_of }
-import ./grid { guess_count }
 import ./tiles
 
 // The pond's pictures are laid out like a number pad.
@@ -297,21 +296,6 @@ test "a lake gets fish even if all of its shores are rare" {
   shores = "N water blocked n rare\nE water blocked e rare\nC water blocked ne rare"
   expect fixed(sketched_lake(30), tiles_of("aF", "middle") + shores)
     == fixed(sketched_lake(30), tiles_of("aF", "middle"))
-}
-
-test "some guess at what lies beyond a neighbor gives it the shape that it has" (
-  is_grass: [[Bool; 5]; 5],
-) {
-  tile_set = tiles.parse(pond_tiles)
-  rows = is_grass.map(row => row.map(cell => if cell { "." } else { "~" }).join(""))
-  grid = grid_of(tile_set, rows)
-  place = Neighborhood.of(tile_set, grid, Position { x: 2, y: 2 })
-  for side in Side.all {
-    neighbor = Neighborhood.of(tile_set, grid, place.at.step(side))
-    expect any unseen in 0..guess_count {
-      place.shape_beside(neighbor.cell, side, unseen) == neighbor.shape
-    }
-  }
 }
 
 test "typing a rare picture affects no cell two or three away, even one that gets another" {

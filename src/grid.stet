@@ -60,88 +60,20 @@ pub fn Neighborhood.of(tile_set: TileSet, grid: Grid, at: Position) -> Neighborh
 fn cell_beside(grid: Grid, at: Position, side: Side) -> Cell? { grid.get(at.step(side)) }
 
 // Where the level ends, the cell's own terrain is taken to go on.
-fn Cell.borders_on(self, neighbor: Cell?, tile_set: TileSet) -> Bool {
+pub fn Cell.borders_on(self, neighbor: Cell?, tile_set: TileSet) -> Bool {
   other = neighbor else return false
   (own, faced) = (@tile.kind.terrain[..], other.tile.kind.terrain[..])
   faced != own and not tile_set.joins(own, faced)
 }
 
 // Returns the neighbor's terrain, if this cell needs a side that names it.
-fn Cell.name_for(self, neighbor: Cell?, tile_set: TileSet) -> Text? {
+pub fn Cell.name_for(self, neighbor: Cell?, tile_set: TileSet) -> Text? {
   faced = (try neighbor).tile.kind.terrain
   if tile_set.names(@tile.kind.terrain, faced) { faced } else { none }
 }
 
-// A guess at the cells around a neighbor that can't be seen from here, with a bit set for each
-// that's foreign to it. There are three beyond an edge, and five beyond a corner.
-pub const guess_count = 32
-pub type Unseen = Int where 0 <= it < guess_count
-
-// Whether the cell that lies `onward` from the neighbor on `side` is one of those.
-pub fn is_unseen(side: Side, onward: Side) -> Bool {
-  (side.dx + onward.dx).abs() == 2 or (side.dy + onward.dy).abs() == 2
-}
-
-// Whether the neighbor to the north, east, south or west may keep its tile, if only as a stand-in.
-// Three of its own neighbors can't be seen from here, so this tries all eight ways for them to be
-// foreign or not.
-pub fn Neighborhood.may_keep(self, side: Side) -> Bool {
-  require side is :n | :e | :s | :w
-  claim never panics
-  claim terminates
-
-  neighbor = @around[Int(side)] else return false
-  if neighbor.is_pinned { return true }
-  fit = neighbor.tile.fit else return false
-  for unseen in 0..8 {
-    plain = @plain_beside(neighbor, side, unseen)
-
-    // What can't be seen may be the very terrain that the picture was drawn for.
-    if fit.accepts(@named_beside(neighbor, side, plain, onward => fit.names.on(onward))) {
-      return true
-    }
-
-    if not fit.accepts(plain) { continue }
-
-    // Or it may be one that nothing was drawn for, which leaves a stand-in where it is.
-    undrawn = @named_beside(neighbor, side, plain, _ => "")
-    if not @tile_set.of_kind(neighbor.tile.kind).any(tile => tile.fits(undrawn)) { return true }
-  }
-
-  false
-}
-
-// Returns the shape that the neighbor on `side` needs, with no names on its unseen sides.
-pub fn Neighborhood.shape_beside(self, neighbor: Cell, side: Side, unseen: Unseen) -> Shape {
-  @named_beside(neighbor, side, @plain_beside(neighbor, side, unseen), _ => none)
-}
-
-fn Neighborhood.plain_beside(self, neighbor: Cell, side: Side, unseen: Unseen) -> Shape {
-  Shape.among(onward => {
-    (dx, dy) = (side.dx + onward.dx, side.dy + onward.dy)
-    if dx.abs() < 2 and dy.abs() < 2 { return neighbor.borders_on(@cell_at(dx, dy), @tile_set) }
-
-    // This runs from -1 to 1 across the cells beyond an edge, and from -2 to 2 beyond a corner.
-    veer = side.dx * onward.dy - side.dy * onward.dx
-    ((unseen >> (veer + 1).floor_mod(5)) & 1) == 1
-  })
-}
-
-// Puts the names on the shape of the neighbor on `side`. `guess` gives those that can't be seen.
-fn Neighborhood.named_beside(
-  self,
-  neighbor: Cell,
-  side: Side,
-  plain: Shape,
-  guess: fn(Side) -> Text?,
-) -> Shape {
-  plain.with_names(onward => {
-    if is_unseen(side, onward) { return guess(onward) }
-    neighbor.name_for(@cell_at(side.dx + onward.dx, side.dy + onward.dy), @tile_set)
-  })
-}
-
-fn Neighborhood.cell_at(self, dx: Int, dy: Int) -> Cell? {
+// Returns the cell at this offset from the middle, or none if the level ends or it's out of sight.
+pub fn Neighborhood.cell_at(self, dx: Int, dy: Int) -> Cell? {
   if dx == 0 and dy == 0 { return @cell }
   @around[try Side.all.find_where(side => side.dx == dx and side.dy == dy)]
 }

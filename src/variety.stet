@@ -10,6 +10,7 @@
 part proofs/variety
 
 import ./grid { Neighborhood, Position }
+import ./outlook
 import ./shapes { Border, Shape, Side, adjoining_edges, edges }
 import ./tiles { Tile }
 
@@ -324,7 +325,9 @@ spec fn is_along(place: Neighborhood, tile: Tile) -> Bool {
 
 // A picture that's about to be replaced, such as a shore that the pond has outgrown, can't repeat.
 fn holds(place: Neighborhood, side: Side, tile: Tile) -> Bool {
-  place.around[Int(side)] is some(other) and other.tile.code == tile.code and place.may_keep(side)
+  place.around[Int(side)] is some(other)
+    and other.tile.code == tile.code
+    and outlook.may_keep(place, side)
 }
 
 // Counts the neighbors that hold this picture.
