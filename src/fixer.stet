@@ -2,7 +2,7 @@
 part proofs/fixer
 
 import ./grid { Cell, Grid, Neighborhood, Position, can_stand_in, only_terrain_matters, suits }
-import ./outlook
+import ./rarity { is_mixed, rare_or_varied }
 import ./scatter
 import ./shapes { Shape, Side, edges }
 import ./tiles { Tile, TileSet, are_distinct }
@@ -373,42 +373,7 @@ fn judge(place: Neighborhood) -> Verdict {
 
 fn best_tile(place: Neighborhood, shape: Shape) -> Frozen<Tile>? {
   choices = best_fits(place.tile_set.of_kind(place.cell.tile.kind), shape)
-  if choices.is_empty() { none } else { choose(choices, place) }
-}
-
-// Chooses among interchangeable pictures.
-fn choose(choices: [Frozen<Tile>], place: Neighborhood) -> Frozen<Tile> {
-  require not choices.is_empty()
-  claim choices.has(result)
-  claim if is_mixed(choices) and result.is_rare {
-    scatter.is_spot(place.at) and every side: Side { place.around[Int(side)]?.tile.is_rare != true }
-  }
-
-  if not is_mixed(choices) { return variety.choose(choices, choices, place) }
-  if scatter.is_spot(place.at) and not Side.all.any(side => has_rare_on(place, side)) {
-    rare = choices.filter(tile => tile.is_rare)
-    return rare[place.at.roll(:rare_picture, rare.size)]
-  }
-
-  variety.choose(choices.filter(tile => not tile.is_rare), choices, place)
-}
-
-fn is_mixed(choices: [Frozen<Tile>]) -> Bool {
-  choices.any(tile => tile.is_rare) and choices.any(tile => not tile.is_rare)
-}
-
-// Whether the neighbor holds a rare picture, or could get one and no other, whatever lies beyond
-// it. One that lies two or three cells away can't count, or typing it would affect cells that far
-// off.
-fn has_rare_on(place: Neighborhood, side: Side) -> Bool {
-  claim result or place.around[Int(side)]?.tile.is_rare != true
-
-  neighbor = place.around[Int(side)] else return false
-  if neighbor.tile.is_rare { return true }
-  pictures = place.tile_set.of_kind(neighbor.tile.kind)
-  if neighbor.is_pinned or not pictures.any(tile => tile.is_rare) { return false }
-  not outlook.could_have(place, neighbor, side, is_rare: false)
-    and outlook.could_have(place, neighbor, side, is_rare: true)
+  if choices.is_empty() { none } else { rare_or_varied(choices, place) }
 }
 
 // A picture that fits loosely is only a fallback for one that was drawn for this very shape.

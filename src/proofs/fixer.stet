@@ -12,7 +12,7 @@ proof fn chosen_at_a_spot(tile_set: TileSet, grid: Grid, at: Position, now: Cell
   place = Neighborhood.of(tile_set, grid, at)
   pictures = tile_set.of_kind(place.cell.tile.kind)
   choices = best_fits(pictures, shape_wanted(pictures, place.shape))
-  prove now.tile == choose(choices, place)
+  prove now.tile == rare_or_varied(choices, place)
   prove is_mixed(choices)
 }
 
