@@ -1,4 +1,4 @@
-// Why pictures don't repeat where the designer has placed none of them.
+// Why two neighbors choose different pictures, in a fresh sketch or in a shore's gap.
 part of variety
 
 pub proof fn neighbors_differ(
