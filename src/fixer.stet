@@ -140,10 +140,6 @@ pub fn fix(tile_set: TileSet, grid: Grid) -> Outcome {
     result.grid[at] == cell or tile_set.of_kind(cell.tile.kind).has(result.grid[at].tile)
   }
 
-  claim every at, cell in grid {
-    result.grid[at] == cell or tile_set.has(result.grid[at].tile)
-  }
-
   // No picture that suits the cell leaves fewer sides open than its new one. Nor does any stand-in,
   // if that's what it got.
   claim every at, cell in grid {
