@@ -69,7 +69,7 @@ pub fn Cell.borders_on(self, neighbor: Cell?, tile_set: TileSet) -> Bool {
 // Returns the neighbor's terrain, if this cell needs a side that names it.
 pub fn Cell.name_for(self, neighbor: Cell?, tile_set: TileSet) -> Text? {
   faced = (try neighbor).tile.kind.terrain
-  if tile_set.names(@tile.kind.terrain, faced) { faced } else { none }
+  if tile_set.has_side_naming(@tile.kind.terrain, faced) { faced } else { none }
 }
 
 // Returns the cell at this offset from the middle, or none if the level ends or it's out of sight.
@@ -84,7 +84,7 @@ pub spec fn suits(tile_set: TileSet, tile: Tile, grid: Grid, at: Position) -> Bo
   fit = tile.fit else return false
   every side: Side {
     faced = terrain_faced(tile_set, grid, at, side)
-    needs_name = faced is some(other) and tile_set.names(own, other)
+    needs_name = faced is some(other) and tile_set.has_side_naming(own, other)
     agrees(fit.border(side), faced is not none)
       and if fit.names.on(side) is some(name) {
         needs_name and faced == name

@@ -19,7 +19,7 @@ pub data Tile { code: Text, kind: Kind, fit: Fit?, is_rare: Bool }
 pub inline fn Tile.fits(self, shape: Shape) -> Bool { @fit is some(fit) and fit.accepts(shape) }
 
 // Returns the terrains that the tile's sides name.
-fn Tile.names(self) -> List<Text> { Side.all.filter_map(side => @name_on(side)) }
+fn Tile.named_terrains(self) -> List<Text> { Side.all.filter_map(side => @name_on(side)) }
 
 pub fn Tile.name_on(self, side: Side) -> Text? { (try @fit).names.on(side) }
 
@@ -104,7 +104,7 @@ pub fn TileSet.joins(self, terrain: Str, other: Str) -> Bool {
 }
 
 // Whether any tile of `terrain`, whatever its ground or decoration, has a side that names `other`.
-pub fn TileSet.names(self, terrain: Str, other: Str) -> Bool {
+pub fn TileSet.has_side_naming(self, terrain: Str, other: Str) -> Bool {
   @named.get(terrain) is some(others) and others.has(other)
 }
 
@@ -127,7 +127,7 @@ fn TileSet.add(edit self, take tile: Tile) {
   proved require is_code(tile.code) and not @by_code.has(tile.code)
 
   @terrains.add(tile.kind.terrain)
-  names = tile.names()
+  names = tile.named_terrains()
   if not names.is_empty() { @named.get_or_insert(tile.kind.terrain, Set()).extend(names) }
   shared_tile = Frozen.of(tile)
   @by_code[shared_tile.code] = shared_tile
@@ -153,14 +153,14 @@ pub fn parse(file: Str) -> TileSet {
     }
 
     if join_on(line) is some((terrain, other)) {
-      for name in [terrain, other] { check_printable(line, name) }
-      if terrain == other { fail line.mistake("'{terrain}' can't join itself") }
+      check_join(line, terrain, other)
       tile_set.add_join(terrain, other)
       continue
     }
 
     tile = parse_tile(line)
-    check_names(line, tile)
+    check_names_printable(line, tile)
+    check_sides_name_others(line, tile)
     if tile_set.find(tile.code) is not none {
       fail line.mistake("the code '{tile.code}' is defined twice")
     }
@@ -191,6 +191,12 @@ fn join_on(line: Line) -> (Str, Str)? {
   if verb.text == "joins" { (terrain.text, other.text) } else { none }
 }
 
+fn check_join(line: Line, terrain: Str, other: Str) {
+  check_printable(line, terrain)
+  check_printable(line, other)
+  if terrain == other { fail line.mistake("'{terrain}' can't join itself") }
+}
+
 // Fails at the first of the mistakes that only show once the whole file has been read.
 fn TileSet.check_terrains(self, file: Str) {
   for line in lines.of(file) {
@@ -199,7 +205,7 @@ fn TileSet.check_terrains(self, file: Str) {
       check_known(line, @terrains, other)
     } else if line.words.first() is some(code) {
       tile = @by_code[code.text]
-      for name in tile.names() {
+      for name in tile.named_terrains() {
         check_known(line, @terrains, name)
         if @joins(tile.kind.terrain, name) {
           fail line.mistake("a side can't name '{name}', since '{tile.kind.terrain}' joins it")
@@ -315,12 +321,15 @@ fn parse_tile(line: Line) -> Tile {
   Tile { code, kind: Kind { terrain, ground, decoration }, fit, is_rare }
 }
 
-fn check_names(line: Line, tile: Tile) {
-  terrain = tile.kind.terrain
-  check_printable(line, terrain)
-  for name in tile.names() { check_printable(line, name) }
+fn check_names_printable(line: Line, tile: Tile) {
+  check_printable(line, tile.kind.terrain)
+  for name in tile.named_terrains() { check_printable(line, name) }
   if tile.kind.decoration is some(name) { check_printable(line, name) }
-  if tile.names().any(name => name == terrain) {
+}
+
+fn check_sides_name_others(line: Line, tile: Tile) {
+  terrain = tile.kind.terrain
+  if tile.named_terrains().any(name => name == terrain) {
     fail line.mistake("a side can't name '{terrain}', which is the tile's own terrain")
   }
 }

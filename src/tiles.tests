@@ -116,7 +116,7 @@ test "a side may name a terrain that comes later, or that joins the tile's own" 
     names: Names.of([none, none, none, "a:b?c", none, "sand", none, none]),
   }
 
-  expect tile_set.names("water", "sand") and not tile_set.names("sand", "water")
+  expect tile_set.has_side_naming("water", "sand") and not tile_set.has_side_naming("sand", "water")
 }
 
 test "a mistake that needs the whole file is reported only if there's no other, earliest first" {
