@@ -1,6 +1,7 @@
 // What tile sets and level files have in common: lines of words, with comments that begin with //.
 part proofs/lines
 
+pub const comment_mark = "//"
 const blank = ascii_set(" \t\r")
 const byte_order_mark = "\u{feff}"
 
@@ -14,6 +15,16 @@ pub data Line { number: Int, text: Str, words: List<Word> }
 pub data Mistake { line_number: Int, message: Text }
 
 pub fn Line.mistake(self, message: Str) -> Mistake { Mistake { line_number: @number, message } }
+
+// Returns the words that the line would have if its first one couldn't begin a comment.
+pub fn Line.words_if_uncommented(self) -> List<Str> {
+  require not @text.bytes.has('\n')
+
+  text = @text[@text.skip(0, blank)..]
+  if text.is_empty() { return [] }
+  end = text.find_in(blank) else text.size
+  [text[..end]] + words_of(text[end..], 0).map(word => word.text)
+}
 
 // Yields each line of a file, even one without words. `done` counts those that it has yielded.
 pub type Lines { pub readonly file: Str, pub readonly done: Int = 0, offset: Int = 0 }
@@ -94,7 +105,7 @@ fn words_of(line: Str, line_offset: Int) -> List<Word> {
     end = at + (line[at..].find_in(blank) else line.size - at)
     text = line[at..end]
     proof run_is_found(line, at, text)
-    if text.starts_with("//") { break }
+    if text.starts_with(comment_mark) { break }
     words.push(Word { text, offset: line_offset + at })
     at = end
   }

@@ -16,3 +16,8 @@ test "words keep their line and their place in the file" {
 test "a comment begins only where a word does" {
   expect words_found("// all of it\na //b c\nd//e") == "2:a@13 3:d//e@21"
 }
+
+test "a comment's first word can be read as an ordinary one, and the next '//' still ends it" {
+  (text, words) = each((" //\ta b // c\r", "// a b"), ("//a // b", "//a"), ("//", "//"), (" ", ""))
+  for line in of(text) { expect line.words_if_uncommented().join(" ") == words }
+}

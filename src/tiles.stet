@@ -1,7 +1,7 @@
 // A tile set, which has a line for each tile:
 //   CODE TERRAIN walkable|blocked SHAPE... [rare] [+DECORATION]
 // Among them may be joins: TERRAIN joins TERRAIN
-import ./lines { Line, Mistake, is_word, line_count, words_on }
+import ./lines { Line, Mistake, comment_mark, is_word, line_count, words_on }
 import ./shapes { Border, Fit, Names, Shape, Side, adjoining_edges }
 
 // In a level, this word begins a room, and this mark after a code pins the tile.
@@ -158,7 +158,7 @@ pub fn parse(file: Str) -> TileSet {
       continue
     }
 
-    tile = parse_tile(line)
+    tile = parse_tile(line, line.words.map(word => word.text))
     check_names_printable(line, tile)
     check_sides_name_others(line, tile)
     if tile_set.find(tile.code) is not none {
@@ -175,14 +175,12 @@ pub fn parse(file: Str) -> TileSet {
 // Fails if a line without words was meant for a tile with the code `//`. A level would lose every
 // row that began with it.
 fn check_comment(line: Line) {
-  rest = line.text.cut_text("//").1 else return
-  recoded = "code{rest}"
-  for tile_line in lines.of(recoded) {
-    tile = parse_tile(tile_line) catch Mistake(_) { return }
-    if tile.code == "code" {
-      fail line.mistake("'//' can't be a code, since it begins a comment")
-    }
-  }
+  words = line.words_if_uncommented()
+  if words.first() != comment_mark { return }
+
+  // If it's not a well-formed tile's line, it's an ordinary comment.
+  _ = parse_tile(line, words) catch Mistake(_) { return }
+  fail line.mistake("'{comment_mark}' can't be a code, since it begins a comment")
 }
 
 // Returns the terrain that joins and the one that's joined, or none if the line isn't a join.
@@ -293,14 +291,10 @@ spec fn spells(word: [u8], side: Side, border: Border, name: Text?) -> Bool {
   }
 }
 
-fn parse_tile(line: Line) -> Tile {
-  proved require every word in line.words { is_word(word.text) }
-  claim if succeeds { is_code(result.code) }
-  claim if succeeds {
-    result.is_written_as(line.words.map(word => word.text.bytes))
-  }
+fn parse_tile(line: Line, words: [Str]) -> Tile {
+  claim if succeeds and is_word(words[0]) { is_code(result.code) }
+  claim if succeeds { result.is_written_as(words.map(word => word.bytes)) }
 
-  words = line.words.map(word => word.text)
   [code, terrain, ground_name, _, ..] = words
     else fail line.mistake("expected CODE TERRAIN walkable|blocked SHAPE... [rare] [+DECORATION]")
 
