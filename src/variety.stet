@@ -283,9 +283,10 @@ fn cheapest<T: Ordered>(count: Int, start: Int, cost: fn(Int) -> T) -> Int {
   claim 0 <= result < count
   claim every index in 0..count { not (cost(index) < cost(result)) }
 
-  var best = start
+  if count == 1 { return start }
+  var best = start, least = cost(start)
   for step in 1..count {
-    invariant 0 <= best < count
+    invariant 0 <= best < count and identical(least, cost(best))
     invariant every index in 0..count {
       if (start <= index < start + step) or index + count < start + step {
         not (cost(index) < cost(best))
@@ -293,7 +294,8 @@ fn cheapest<T: Ordered>(count: Int, start: Int, cost: fn(Int) -> T) -> Int {
     }
 
     index = (start + step) % count
-    if cost(index) < cost(best) { best = index }
+    price = cost(index)
+    if price < least { (best, least) = (index, price) }
   }
 
   best
