@@ -159,6 +159,10 @@ pub fn parse(file: Str) -> TileSet {
     }
 
     tile = parse_tile(line, line.words.map(word => word.text))
+
+    // The invariant on `has_line` takes a long search without this step.
+    prove tile.is_written_as(words_on(file, line.number - 1))
+
     check_names_printable(line, tile)
     check_sides_name_others(line, tile)
     if tile_set.find(tile.code) is not none {
