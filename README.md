@@ -1,29 +1,79 @@
 # tilefix
-Corrects the edge and corner tiles in hand-edited game levels. Sketch a pond, a path or a wall with
-any of its tiles, and tilefix replaces those that don't suit their eight neighbors, even across the
-borders of rooms. It varies interchangeable pictures, and lists the shapes that nobody has drawn.
+tilefix corrects the edge and corner tiles in hand-edited game levels. You sketch a pond, a path or
+a wall by typing any of its tile codes, and tilefix replaces each tile that doesn't suit its eight
+neighbors, even across the borders of rooms. It varies the pictures so that they don't obviously
+repeat, and it lists the shapes that nobody has drawn yet.
 
+## A first pond
+In example/pond.level, `..` is grass, `~~` is sketched water and `L5` is water with a lily:
+
+    room pond at 0 0
+    .. .. .. .. .. .. ..
+    .. ~~ ~~ ~~ ~~ ~~ ..
+    .. ~~ ~~ L5 ~~ ~~ ..
+    .. ~~ ~~ ~~ ~~ ~~ ..
+    .. .. .. .. .. .. ..
+
+The tile set example/village.tiles says where each picture fits. These commands build tilefix and
+correct a copy of the pond:
+
+    $ stet release -o out/tilefix
+    $ cp example/pond.level out/pond.level
+    $ out/tilefix example/village.tiles out/pond.level
+    out/pond.level: 14 tiles replaced, 0 not drawn
+
+The pond now has its shores and corners, and the lily is where it was. The north shore and the open
+water each have several pictures, so they get a mix:
+
+    room pond at 0 0
+    .. .. .. .. .. .. ..
+    .. w7 wN wn wN w9 ..
+    .. w4 wM L5 wm w6 ..
+    .. w1 w2 w2 w2 w3 ..
+    .. .. .. .. .. .. ..
+
+## Running it
     tilefix TILESET LEVEL...            corrects each level file in place
     tilefix --check TILESET LEVEL...    lists what it would replace, and changes nothing
 
-It exits with 0 if all is well, with 1 if a shape isn't drawn or `--check` found a tile to replace,
-and with 2 if a file can't be used. Such a file is left alone, and other levels are still corrected.
-It also exits with 2 if its report can't be written, though the levels are corrected as usual. A
-read-only level is only refused if it needs changes.
+If no picture fits a cell, tilefix says where the cell is. The larger example has one such wall:
 
-To build it and try the example:
-
-    $ stet release -o out/tilefix
     $ cp example/village.level out/village.level
     $ out/tilefix example/village.tiles out/village.level
     out/village.level:15: room orchard, row 4, column 7: not drawn: wall blocked e s w
     out/village.level: 38 tiles replaced, 1 not drawn
 
-What follows `not drawn:` is the line that the tile set lacks, once an artist puts a code before it.
+What follows `not drawn:` is the line that the tile set lacks. Once an artist has drawn that
+picture, add the line to the tile set with a code before it, and run tilefix again.
+
+| Exit code | What it means |
+|-|-|
+| 0 | All is well. |
+| 1 | A shape isn't drawn, or `--check` found a tile to replace. |
+| 2 | The command line is wrong, a file can't be used, or the report can't be written. |
+
+A file that can't be used is left alone, and the other levels are still corrected. Levels are also
+corrected when the report can't be written. A read-only level is only refused if it needs changes.
+A level of a million cells takes a few seconds, and 300 to 350 MB.
+
+## Levels
+Levels and tile sets are both UTF-8 text, in which a word that begins with `//` starts a comment.
+
+A level file has all of the level's rooms. Each has a heading and then rows of tile codes. `at X Y`
+places the room's top left cell, with X growing to the right and Y downward. Rooms that touch are
+joined. A `!` after a code pins that tile, so that it's never replaced.
+
+    room green at 0 0
+    .. .. ..
+    .. ~~ ~~
+
+    room orchard at 3 0
+    ..  ..
+    w5! ..
 
 ## Tile sets
-Both kinds of file are UTF-8 text. A word that begins with `//` starts a comment. A tile set has a
-line for each tile, with its code, terrain, ground, shape and perhaps a decoration:
+A tile set has a line for each tile. The line gives the tile's code, its terrain, its ground
+(`walkable` or `blocked`), its shape and perhaps a decoration, such as a lily in the picture:
 
     ..  grass  walkable  any
     ~~  water  blocked   sketch
@@ -32,13 +82,8 @@ line for each tile, with its code, terrain, ground, shape and perhaps a decorati
     L5  water  blocked   middle +lily
     ==  water  walkable  n? s?          // a bridge
 
-So no code can begin with `//`. A line such as `// slope walkable any`, which would be a tile's with
-another code in place of the `//`, is refused. Every other comment stays a comment, with no warning.
-That includes `//s slope walkable any`, and any row of a level that begins with `//`.
-
-The name of a terrain or a decoration can't hold a character that reports replace with U+FFFD: a
-control character, a line separator or an invisible direction mark, such as can come with pasted
-Hebrew or Arabic. The refusal gives the character's number, as in `U+200F`.
+The shape says where the picture fits. For example, `w7` is a pond's northwest corner, since it has
+another terrain to its north and to its west.
 
 | Shape | The picture fits where |
 |-|-|
@@ -51,33 +96,42 @@ Hebrew or Arabic. The refusal gives the character's number, as in `U+200F`.
 | `sketch` | nowhere, so it's replaced wherever a picture fits |
 
 A tile is only replaced by one with the same terrain, ground and decoration. Of those that fit, the
-ones with the fewest `?` sides are interchangeable. A tile that fits is never varied, so fill an
-area with a `sketch` tile to get a mix.
+ones with the fewest `?` sides are interchangeable, and tilefix varies them. A tile that already
+fits is always kept, so fill an area with a `sketch` tile to get a mix.
 
-In a fresh sketch, three pictures never repeat side by side along a straight edge, and five never do
-in the open, as long as both cells choose among the same pictures. A new tile also avoids the
-pictures of the finished tiles beside it. There, two new tiles can still repeat each other, since
-neither can see beyond the other. Along an edge, four pictures without a `?` fill any gap, though
-they may repeat a tile that's pinned behind it. In the open, touch-ups use five or more pictures
-about equally. Stand-ins are varied in the same way. Where some pictures are rare, all of this
-counts just the ordinary ones.
+### Avoiding repeats
+Draw three pictures for a straight edge, and five for the middle. A fresh sketch then never has the
+same picture twice side by side, as long as both cells choose among the same pictures.
+
+When you touch up a finished area, each new tile also avoids the pictures beside it. But two new
+tiles next to each other can still repeat, because neither can see what lies beyond the other. More
+pictures help:
+- Along an edge, four pictures without a `?` fill any gap with no repeat. One of them may still
+  match a tile that's pinned behind the edge.
+- In the open, five or more pictures are used about equally. If you sketch a tenth of a lake again,
+  eight pictures give fewer than one repeat per thousand new tiles. Five pictures give about five
+  per thousand, which is a known limit.
 
 ### Rare pictures
-The word `rare` goes straight after the shape, before any decoration, and never on a `sketch`:
+Mark a picture as `rare` if it should only turn up now and then, as a fish might. The word goes
+straight after the shape and before any decoration. A `sketch` tile can't be rare.
 
     wF  water  blocked  middle rare
     L8  water  blocked  n rare +lily
 
-A rare picture fits just where it would without the word, which only matters in the choice among
-interchangeable pictures or stand-ins. If they're all rare, they're varied like any others. If some
-are ordinary, about one cell in 32 gets a rare one, and the rest get the ordinary ones.
+The word doesn't change where a picture fits. It only matters when a cell has both rare and ordinary
+pictures to choose from. About one such cell in 32 gets a rare picture, and the rest get ordinary
+ones. Only the ordinary ones count toward the numbers above. If all of a cell's choices are rare,
+they're varied like any others.
 
-Those cells are scattered, and never within three cells of each other, whatever their terrain or
-room. Nor is a rare picture chosen next to one that's already there, or next to a cell that could
-get one and could have no ordinary one, whichever terrains lay beyond it. But it can land two or
-three cells from one that you typed, since an edit never affects more than the next cell. It can
-also land near a cell that has only rare pictures, and even next to one that would have had an
-ordinary picture with another terrain beyond it.
+The cells that are picked for a rare picture are scattered, and never within three cells of each
+other, whatever their terrain or room. A cell is also passed over if a neighbor already has a rare
+picture, or if a neighbor could get a rare picture and no ordinary one, whatever lay beyond it.
+
+Since tilefix only looks at a cell's eight neighbors, rare pictures can still end up close together:
+- A new one can land two or three cells from one that was already there.
+- A new one can land near a cell that has only rare pictures to choose from. It can even land next
+  to that cell, if another terrain beyond the cell would have given it an ordinary picture.
 
 ### Joins
 A line of three words, anywhere in the tile set, lets one terrain run on into another:
@@ -103,24 +157,23 @@ a `?`, or name a terrain that its own joins.
 
 ### Stand-ins
 Where no picture fits, the cell is listed with the names that it needs, as in
-`not drawn: water blocked n:sand w`. Meanwhile it gets a stand-in: a picture with its terrain,
-ground and decoration that names no terrain, and would fit if plain sides fitted against everything.
-A tile that's already such a picture stays, and so does any tile if there's none.
+`not drawn: water blocked n:sand w`. Meanwhile it gets a stand-in. That's a picture with its
+terrain, ground and decoration that names no terrain, and would fit if plain sides fitted against
+everything. A tile that's already such a picture stays, and so does any tile if there's none.
+Stand-ins are chosen and varied just as pictures that fit are.
 
 A cell that gets a new stand-in counts as both replaced and not drawn. It's listed on every run,
 with exit code 1, until its picture is drawn, and then gets that picture.
 
-## Levels
-A level file has all of the level's rooms. `at X Y` places a room's top left cell, with X growing to
-the right and Y downward. Rooms that touch are joined. A `!` after a code pins that tile.
+### What codes and names can hold
+A code can be any word but `room`, as long as it holds no `!` or control character and doesn't begin
+with `//`. A line such as `// slope walkable any` is refused, since it would be a tile's line with
+another code in place of the `//`. Every other comment is skipped with no warning. That includes
+`//s slope walkable any`, and any row of a level that begins with `//`.
 
-    room green at 0 0
-    .. .. ..
-    .. ~~ ~~
-
-    room orchard at 3 0
-    ..  ..
-    w5! ..
+The name of a terrain or a decoration can't hold a character that a report would replace with
+U+FFFD. Those are control characters, line separators and invisible direction marks, which can come
+with pasted Hebrew or Arabic. The refusal gives the character's number, as in `U+200F`.
 
 ## What's proved and what's tested
 The rules below are proved for every tile set and level, as long as the run finishes. It isn't
@@ -172,14 +225,16 @@ spec functions in src/tiles.stet. A fitting tile and a stand-in are defined by `
 `can_stand_in` in src/grid.stet. The proofs rely on Stet's `io.update` to do the saving.
 
 **Only tested**
+
+Tests check the following on examples and generated inputs, but no proof covers them:
 - Which way each side points, that a join goes one way and doesn't chain, and which terrains count
   as named. The proofs look these up with the program's own code, so they'd share a mistake there.
 - That a valid tile set is accepted and a faulty one refused, and every mistake's wording and line.
   That includes `//` as a code, and a name that a report can't print.
 - That the report is printed in full, with the right totals, rooms, rows, columns and wording, and
   that a `not drawn` line, copied as printed and given a code, makes a picture that fits.
-- That a tile set with no joins or names, or with no rare pictures, gives the results that it gave
-  before there were any, with the exceptions in NOTES.md.
+- Exactly which picture each cell gets. Checksums record the whole text and findings for several
+  hundred random levels, so that no change to them goes unnoticed.
 - That rare pictures do turn up, how often and how evenly, and which neighbors without one keep one
   away. That pictures which are all rare are varied like any others.
 - That columns stay lined up, that pictures are used about equally, in touch-ups too, and the rest
@@ -192,5 +247,7 @@ spec functions in src/tiles.stet. A fitting tile and a stand-in are defined by `
 - Saving under kills, power cuts, disk failures, two runs at once and an editor's save meanwhile.
 
 Generated tile sets and levels are compared with a plain model, from text to text, with joins,
-names, rare pictures, codes of several widths, mixed spacing and rooms in any arrangement. A level
-of a million cells takes a second or two, and 300 to 350 MB.
+names, rare pictures, codes of several widths, mixed spacing and rooms in any arrangement.
+
+To check the proofs, run `stet prove --thorough`. To run the tests, run
+`stet test --thorough --scripts`.

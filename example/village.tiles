@@ -1,4 +1,4 @@
-// CODE TERRAIN GROUND SHAPE... [+DECORATION]
+// CODE TERRAIN GROUND SHAPE... [rare] [+DECORATION]
 
 // Grass lies under everything else, so it has no edges of its own.
 ..  grass  walkable  any

@@ -1,9 +1,21 @@
 #!/bin/sh
-# Runs the built program on the example that README.md shows.
+# Runs the built program on the examples that README.md shows.
 set -eu
 example=$(dirname "$0")/../example
 
-# The level is reached through a link, which has to survive the save, as do the file's permissions.
+cp "$example/pond.level" pond.level
+"$PROGRAM" "$example/village.tiles" pond.level > out
+echo "pond.level: 14 tiles replaced, 0 not drawn" | diff - out
+diff - pond.level <<'END'
+room pond at 0 0
+.. .. .. .. .. .. ..
+.. w7 wN wn wN w9 ..
+.. w4 wM L5 wm w6 ..
+.. w1 w2 w2 w2 w3 ..
+.. .. .. .. .. .. ..
+END
+
+# This level is reached through a link, which has to survive the save, as do the file's permissions.
 cp "$example/village.level" real.level
 chmod 640 real.level
 ln -s real.level village.level

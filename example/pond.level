@@ -1,0 +1,6 @@
+room pond at 0 0
+.. .. .. .. .. .. ..
+.. ~~ ~~ ~~ ~~ ~~ ..
+.. ~~ ~~ L5 ~~ ~~ ..
+.. ~~ ~~ ~~ ~~ ~~ ..
+.. .. .. .. .. .. ..
