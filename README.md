@@ -54,7 +54,7 @@ picture, add the line to the tile set with a code before it, and run tilefix aga
 
 A file that can't be used is left alone, and the other levels are still corrected. Levels are also
 corrected when the report can't be written. A read-only level is only refused if it needs changes.
-A level of a million cells takes a few seconds, and 300 to 350 MB.
+A level of a million cells takes a second or two, and about 200 to 400 MB.
 
 ## Levels
 Levels and tile sets are both UTF-8 text, in which a word that begins with `//` starts a comment.
